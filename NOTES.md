@@ -1,0 +1,15 @@
+# Notes
+
+## Open questions about the spec
+- **Should a large step be able to hold room for itself?** The spec says that the best step *that fits* goes first. So small steps can keep overtaking a large one that heads a longer chain, until they run out. We follow the spec, and hold nothing back.
+- **What about a step that needs more than the whole limit?** It could never run, so it's refused when it's added, even if it might have been skipped. A caller who wants to try it anyway can declare it at the limit.
+- **Does a failure stop the build?** The spec doesn't say. Only the steps that need the failed one are given up. A caller who wants to stop at once stops asking for steps.
+
+## Rules that must always hold
+1. A step starts only after everything it needs has succeeded or been found current.
+2. Running steps never exceed the declared memory or processor limit.
+3. Among ready steps that fit, the one heading the longest remaining chain goes first.
+4. A step is skipped exactly when its inputs and its output are what they were after its last successful run. A stale file is never passed off as current.
+5. No step is launched twice or forgotten. The build is called built only when every step has succeeded or been skipped.
+6. The caller is never told to wait while a ready step fits, or while nothing is running.
+7. A call that's refused changes nothing.
