@@ -1,0 +1,107 @@
+// The graph of steps, how far each has got, and what the running ones take. This module says what
+// may happen, and leaves the choice of what does happen to the dispatcher.
+
+import graph
+import ./step { Problem, Resources, State, Step, StepId }
+
+// Inside the library a step goes by its position, which counts up in the order of adding.
+pub type Position = Size
+
+pub data Node {
+  step: Step,
+  needs: List<Position>,
+  // This many needs, from the first, are known to be done. So a step with many needs doesn't have
+  // to look at them all each time that one finishes.
+  needs_met: Size = 0,
+  state: State = :pending,
+}
+
+pub type Plan {
+  pub readonly limits: Resources,
+  pub readonly free: Resources,
+  pub readonly nodes: List<Node> = [],
+  pub readonly dependents: List<List<Position>> = [],  // For each step, the steps that need it.
+  pub readonly running_count: Size = 0,
+  positions: Map<StepId, Position> = Map(),
+}
+
+pub fn Plan.new(limits: Resources) -> Plan { Plan { limits, free: limits } }
+
+pub fn Plan.find(self, id: StepId) -> Position fails Problem {
+  @positions.get(id) else fail :unknown_step(id)
+}
+
+// Adds all of the steps, or none. They may need each other, and steps that were added before.
+pub fn Plan.add(edit self, steps: [Step]) fails Problem {
+  nodes = @nodes_for(steps)
+  _ = needs_first(nodes, @nodes.size)
+
+  @dependents.grow_by(nodes.size, [])
+  for node in take nodes {
+    at = @nodes.size
+    for need in node.needs { @dependents[need].push(at) }
+    @positions[node.step.id] = at
+    @nodes.push(node)
+  }
+}
+
+// Checks each new step, and finds the positions of its needs.
+fn Plan.nodes_for(self, steps: [Step]) -> List<Node> fails Problem {
+  var added = Map<StepId, Position>()
+  for offset, step in steps {
+    if @positions.has(step.id) or added.has(step.id) { fail :duplicate_step(step.id) }
+    if not step.resources.fits_in(@limits) { fail :exceeds_limits(step.id) }
+    added[step.id] = @nodes.size + offset
+  }
+
+  steps.map(step => Node { step, needs: step.needs.map(id => added.get(id) else @find(id)) })
+}
+
+// Returns the positions of new nodes, which start at `first`, with each after all that it needs.
+// No older step needs a new one, so a cycle can only be among the new ones.
+fn needs_first(nodes: [Node], first: Position) -> List<Position> fails Problem {
+  among_new = graph.Graph.of(nodes, (edit edges, node) => {
+    for need in node.needs {
+      if need >= first { edges.add(need - first) }
+    }
+  })
+
+  order = among_new.reverse_toposort() catch cycle {
+    fail :cycle(cycle.nodes.map(offset => nodes[offset].step.id))
+  }
+
+  order.map(offset => first + offset)
+}
+
+// Takes note of the needs that have finished since this was last called for the step.
+pub fn Plan.catch_up(edit self, at: Position) {
+  var met = @nodes[at].needs_met
+  while @nodes[at].needs.get(met) is some(need) and @nodes[need].state.is_done() { met += 1 }
+  @nodes[at].needs_met = met
+}
+
+// Whether the step was free to start when `catch_up` was last called for it.
+pub fn Node.is_ready(self) -> Bool { @state is :pending and @needs_met == @needs.size }
+
+pub fn Plan.start(edit self, at: Position) {
+  require @nodes[at].is_ready(), @nodes[at].step.resources.fits_in(@free)
+
+  taken = @nodes[at].step.resources
+  @free.processors -= taken.processors
+  @free.memory -= taken.memory
+  @running_count += 1
+  @nodes[at].state = :running
+}
+
+// Ends a running step, and gives back what it took.
+pub fn Plan.finish(edit self, id: StepId) -> Position fails Problem {
+  at = @find(id)
+  if @nodes[at].state is not :running { fail :not_running(id) }
+
+  taken = @nodes[at].step.resources
+  @free.processors += taken.processors
+  @free.memory += taken.memory
+  @running_count -= 1
+  @nodes[at].state = :succeeded
+  at
+}

@@ -1,0 +1,88 @@
+// A step that takes one processor and no memory.
+fn job(id: StepId, needs: [StepId] = []) -> Step {
+  Step { id, needs, resources: Resources { processors: 1, memory: 0 } }
+}
+
+fn Step.taking(self, processors: u32, memory: u64) -> Step {
+  Step { ..self, resources: Resources { processors, memory } }
+}
+
+// A build with four processors and 100 units of memory.
+fn build_of(steps: [Step]) -> Dispatcher {
+  var build = Dispatcher.new(Resources { processors: 4, memory: 100 })
+  build.add(steps)
+  build
+}
+
+// Asks for steps until there's none to launch.
+fn Dispatcher.launch_all(edit self) -> List<StepId> {
+  var launched = List<StepId>()
+  while @next() is :launch(id) { launched.push(id) }
+  launched
+}
+
+fn Dispatcher.finish(edit self, id: StepId) { @report_success(id) }
+
+test "a build with no steps is built" {
+  var build = build_of([])
+  expect build.next() == :built
+}
+
+test "a step waits for all that it needs, even if those are listed later or twice" {
+  var build = build_of([job(30, [20, 10, 20]), job(10), job(20)])
+  expect build.launch_all() == [10, 20]
+  build.finish(20)
+  expect build.next() == :wait and build.state(30) == :pending
+  build.finish(10)
+  expect build.launch_all() == [30] and build.state(30) == :running
+  expect build.next() == :wait
+  build.finish(30)
+  expect build.next() == :built
+}
+
+test "running steps stay within the processor limit" {
+  var build = build_of([job(1).taking(3, 0), job(2).taking(2, 0), job(3), job(4)])
+  expect build.launch_all() == [1, 3]
+  build.finish(1)
+  expect build.launch_all() == [2, 4]
+}
+
+test "running steps stay within the memory limit" {
+  var build = build_of([job(1).taking(1, 60), job(2).taking(1, 41), job(3).taking(1, 40)])
+  expect build.launch_all() == [1, 3]
+  build.finish(3)
+  expect build.next() == :wait
+  build.finish(1)
+  expect build.launch_all() == [2]
+}
+
+test "the largest limits don't overflow" {
+  most = Resources { processors: u32.max_value(), memory: u64.max_value() }
+  var build = Dispatcher.new(most)
+  build.add([Step { id: u64.max_value(), resources: most }, Step { id: 0, resources: most }])
+  expect build.launch_all() == [u64.max_value()]
+  build.finish(u64.max_value())
+  expect build.launch_all() == [0]
+}
+
+test "a batch with a bad step is refused whole" {
+  var build = build_of([job(1)])
+  expect build.add([job(2), job(1)]) fails :duplicate_step(1)
+  expect build.add([job(2), job(2)]) fails :duplicate_step(2)
+  expect build.add([job(2), job(3, [9])]) fails :unknown_step(9)
+  expect build.add([job(2), job(3).taking(5, 0)]) fails :exceeds_limits(3)
+  expect build.add([job(2), job(3).taking(1, 101)]) fails :exceeds_limits(3)
+  expect build.add([job(2, [2])]) fails :cycle([2])
+  expect build.add([job(2, [1, 4]), job(3, [2]), job(4, [3]), job(5)]) fails :cycle([2, 4, 3])
+  expect build.state(2) fails :unknown_step(2)
+  expect build.launch_all() == [1]
+}
+
+test "only a running step can be reported, and only once" {
+  var build = build_of([job(1)])
+  expect build.finish(1) fails :not_running(1)
+  expect build.finish(2) fails :unknown_step(2)
+  expect build.launch_all() == [1]
+  build.finish(1)
+  expect build.finish(1) fails :not_running(1)
+}
