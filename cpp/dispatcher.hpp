@@ -1,0 +1,129 @@
+// The dispatcher as a C++17 class, which owns its memory and throws when a call is refused.
+// The generated dispatcher.h, which this wraps, documents each call.
+#pragma once
+
+#include <cstdint>
+#include <memory>
+#include <stdexcept>
+#include <string>
+#include <utility>
+#include <vector>
+
+// The C types are hidden by default, and GCC would warn about every class that holds one.
+#ifndef STET_HIDES_NOTHING
+#define STET_HIDES_NOTHING
+#endif
+#include "dispatcher.h"
+
+namespace dispatch {
+
+using StepId = std::uint64_t;
+using Resources = dispatcher_Resources;
+
+struct Step {
+  StepId id = 0;
+  std::vector<StepId> needs;
+  Resources resources = {1, 0};
+};
+
+struct Action {
+  enum Kind { launch, wait, built } kind;
+  StepId step = 0;  // Only for launch.
+};
+
+enum class State {
+  pending = dispatcher_State_pending,
+  running = dispatcher_State_running,
+  succeeded = dispatcher_State_succeeded,
+};
+
+// A call was refused, and changed nothing.
+struct Refused : std::runtime_error {
+  enum Kind { duplicate_step, unknown_step, exceeds_limits, cycle, not_running } kind;
+  std::vector<StepId> steps;  // The step at fault, or all the steps of a cycle.
+
+  Refused(Kind why, const std::string &message, std::vector<StepId> ids)
+      : runtime_error(with_ids(message, ids)), kind(why), steps(std::move(ids)) {}
+
+ private:
+  static std::string with_ids(std::string message, const std::vector<StepId> &ids) {
+    message += ':';
+    for (StepId id : ids) message += ' ' + std::to_string(id);
+    return message;
+  }
+};
+
+// One build. Only one thread at a time may use it.
+class Dispatcher {
+ public:
+  explicit Dispatcher(Resources limits) { dispatcher_Dispatcher_new(&limits, &handle_); }
+  ~Dispatcher() { dispatcher_drop_Dispatcher(&handle_); }
+  Dispatcher(const Dispatcher &) = delete;
+  Dispatcher &operator=(const Dispatcher &) = delete;
+
+  void add(const std::vector<Step> &steps) {
+    std::vector<dispatcher_Step> lent;
+    lent.reserve(steps.size());
+    for (const Step &step : steps) lent.push_back(lend(step));
+    check(dispatcher_Dispatcher_add(&handle_, {lent.data(), lent.size()}));
+  }
+
+  Action next() {
+    dispatcher_Action action = dispatcher_Dispatcher_next(&handle_);
+    switch (action.kind) {
+      case dispatcher_Action_launch: return {Action::launch, action.launch};
+      case dispatcher_Action_wait: return {Action::wait};
+      case dispatcher_Action_built: return {Action::built};
+    }
+    throw std::logic_error("dispatcher.hpp doesn't know this action");
+  }
+
+  void report_success(StepId id) { check(dispatcher_Dispatcher_report_success(&handle_, id)); }
+
+  State state(StepId id) const {
+    dispatcher_StateOrProblem result = dispatcher_Dispatcher_state(&handle_, id);
+    if (result.kind == dispatcher_StateOrProblem_failed) refuse(result.failed);
+    return static_cast<State>(result.ok);
+  }
+
+ private:
+  // A capacity of 0 tells the library that the items are ours, so it neither changes nor frees them.
+  template <class List, class Item>
+  static List lend_list(const std::vector<Item> &items) {
+    return {const_cast<Item *>(items.data()), items.size(), 0};
+  }
+
+  static dispatcher_Step lend(const Step &step) {
+    dispatcher_Step lent{};
+    lent.id = step.id;
+    lent.needs = lend_list<dispatcher_U64List>(step.needs);
+    lent.resources = step.resources;
+    return lent;
+  }
+
+  static void check(dispatcher_NothingOrProblem result) {
+    if (result.kind == dispatcher_NothingOrProblem_failed) refuse(result.failed);
+  }
+
+  [[noreturn]] static void refuse(dispatcher_Problem &problem) {
+    std::unique_ptr<dispatcher_Problem, void (*)(dispatcher_Problem *)> owner(&problem, dispatcher_drop_Problem);
+    switch (problem.kind) {
+      case dispatcher_Problem_duplicate_step:
+        throw Refused(Refused::duplicate_step, "a step was added twice", {problem.duplicate_step});
+      case dispatcher_Problem_unknown_step:
+        throw Refused(Refused::unknown_step, "there's no such step", {problem.unknown_step});
+      case dispatcher_Problem_exceeds_limits:
+        throw Refused(Refused::exceeds_limits, "a step needs more than the limits allow", {problem.exceeds_limits});
+      case dispatcher_Problem_cycle:
+        throw Refused(Refused::cycle, "steps need each other in a cycle",
+                      std::vector<StepId>(problem.cycle.data, problem.cycle.data + problem.cycle.size));
+      case dispatcher_Problem_not_running:
+        throw Refused(Refused::not_running, "the step isn't running", {problem.not_running});
+    }
+    throw std::logic_error("dispatcher.hpp doesn't know this problem");
+  }
+
+  dispatcher_Dispatcher handle_;
+};
+
+}  // namespace dispatch

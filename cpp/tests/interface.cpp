@@ -1,0 +1,61 @@
+// Checks that each kind of value crosses between C++ and the library intact.
+#include "dispatcher.hpp"
+#include "expect.hpp"
+
+using namespace dispatch;
+
+static Step job(StepId id, std::vector<StepId> needs = {}, Resources resources = {1, 0}) {
+  Step step;
+  step.id = id;
+  step.needs = std::move(needs);
+  step.resources = resources;
+  return step;
+}
+
+static bool is(Action action, Action::Kind kind, StepId step = 0) {
+  return action.kind == kind && action.step == step;
+}
+
+template <class Call>
+static bool is_refused(Refused::Kind kind, const std::vector<StepId> &steps, Call call) {
+  try {
+    call();
+  } catch (const Refused &refused) {
+    return refused.kind == kind && refused.steps == steps;
+  }
+  return false;
+}
+
+static void runs_in_order_within_limits() {
+  const std::uint64_t gib = 1 << 30;
+  Dispatcher build({4, 8 * gib});
+  build.add({});
+  build.add({job(UINT64_MAX, {1, 2}), job(1, {}, {1, 5 * gib}), job(2, {}, {1, 5 * gib})});
+  EXPECT(is(build.next(), Action::launch, 1));
+  EXPECT(is(build.next(), Action::wait));
+  EXPECT(build.state(1) == State::running && build.state(2) == State::pending);
+  build.report_success(1);
+  EXPECT(build.state(1) == State::succeeded);
+  EXPECT(is(build.next(), Action::launch, 2));
+  build.report_success(2);
+  EXPECT(is(build.next(), Action::launch, UINT64_MAX));
+  build.report_success(UINT64_MAX);
+  EXPECT(is(build.next(), Action::built));
+}
+
+static void refusals_are_thrown() {
+  Dispatcher build({4, 100});
+  build.add({job(1)});
+  EXPECT(is_refused(Refused::duplicate_step, {1}, [&] { build.add({job(1)}); }));
+  EXPECT(is_refused(Refused::unknown_step, {9}, [&] { build.add({job(2, {9})}); }));
+  EXPECT(is_refused(Refused::unknown_step, {9}, [&] { build.state(9); }));
+  EXPECT(is_refused(Refused::exceeds_limits, {2}, [&] { build.add({job(2, {}, {5, 0})}); }));
+  EXPECT(is_refused(Refused::cycle, {2, 3}, [&] { build.add({job(2, {3}), job(3, {2})}); }));
+  EXPECT(is_refused(Refused::not_running, {1}, [&] { build.report_success(1); }));
+  EXPECT(is(build.next(), Action::launch, 1));
+}
+
+int main() {
+  runs_in_order_within_limits();
+  refusals_are_thrown();
+}
