@@ -9,6 +9,7 @@ pub type Action =
   | launch(StepId)  // Start this step, and report how it ends. It already counts as running.
   | wait            // Nothing can start until a running step has been reported.
   | built           // Every step is done.
+  | failed          // Some step has failed, and all that could be done without it has been.
 
 // One build.
 pub type Dispatcher { plan: Plan }
@@ -30,11 +31,22 @@ export fn Dispatcher.next(edit self) -> Action {
     }
   }
 
-  if @plan.running_count > 0 { :wait } else { :built }
+  if @plan.running_count > 0 { return :wait }
+  if @plan.done_count == @plan.nodes.size { :built } else { :failed }
 }
 
 // Reports that a running step has succeeded.
-export fn Dispatcher.report_success(edit self, id: StepId) fails Problem { _ = @plan.finish(id) }
+export fn Dispatcher.report_success(edit self, id: StepId) fails Problem {
+  @plan.finish(@plan.find_running(id), :succeeded)
+}
+
+// Reports that a running step has failed, or couldn't be launched. The steps that need it are
+// blocked, and the others go on.
+export fn Dispatcher.report_failure(edit self, id: StepId) fails Problem {
+  at = @plan.find_running(id)
+  @plan.finish(at, :failed)
+  @plan.block_dependents(at)
+}
 
 // Returns how far a step has got.
 export fn Dispatcher.state(self, id: StepId) -> State fails Problem {

@@ -86,3 +86,24 @@ test "only a running step can be reported, and only once" {
   build.finish(1)
   expect build.finish(1) fails :not_running(1)
 }
+
+test "a failure blocks all that needs it, and the rest goes on in the room that it leaves" {
+  var build = build_of([job(1).taking(4, 100), job(2, [1]), job(3, [2, 4]), job(4)])
+  expect build.launch_all() == [1]
+  build.report_failure(1)
+  expect [1, 2, 3, 4].map(id => build.state(StepId(id))) == [:failed, :blocked, :blocked, :pending]
+  expect build.launch_all() == [4] and build.next() == :wait
+  build.finish(4)
+  expect build.next() == :failed
+  expect build.finish(1) fails :not_running(1)
+  expect build.report_failure(4) fails :not_running(4)
+}
+
+test "steps that are added after a failure are blocked by it too" {
+  var build = build_of([job(1)])
+  expect build.launch_all() == [1]
+  build.report_failure(1)
+  build.add([job(2, [3]), job(3, [1])])
+  expect build.state(2) == :blocked and build.state(3) == :blocked
+  expect build.next() == :failed
+}

@@ -22,6 +22,7 @@ pub type Plan {
   pub readonly nodes: List<Node> = [],
   pub readonly dependents: List<List<Position>> = [],  // For each step, the steps that need it.
   pub readonly running_count: Size = 0,
+  pub readonly done_count: Size = 0,
   positions: Map<StepId, Position> = Map(),
 }
 
@@ -34,7 +35,7 @@ pub fn Plan.find(self, id: StepId) -> Position fails Problem {
 // Adds all of the steps, or none. They may need each other, and steps that were added before.
 pub fn Plan.add(edit self, steps: [Step]) fails Problem {
   nodes = @nodes_for(steps)
-  _ = needs_first(nodes, @nodes.size)
+  order = needs_first(nodes, @nodes.size)
 
   @dependents.grow_by(nodes.size, [])
   for node in take nodes {
@@ -42,6 +43,10 @@ pub fn Plan.add(edit self, steps: [Step]) fails Problem {
     for need in node.needs { @dependents[need].push(at) }
     @positions[node.step.id] = at
     @nodes.push(node)
+  }
+
+  for at in order {
+    if @nodes[at].needs.any(need => @nodes[need].state.is_lost()) { @nodes[at].state = :blocked }
   }
 }
 
@@ -93,15 +98,31 @@ pub fn Plan.start(edit self, at: Position) {
   @nodes[at].state = :running
 }
 
-// Ends a running step, and gives back what it took.
-pub fn Plan.finish(edit self, id: StepId) -> Position fails Problem {
+pub fn Plan.find_running(self, id: StepId) -> Position fails Problem {
   at = @find(id)
   if @nodes[at].state is not :running { fail :not_running(id) }
+  at
+}
+
+// Ends a running step, and gives back what it took.
+pub fn Plan.finish(edit self, at: Position, outcome: State) {
+  require @nodes[at].state is :running, outcome is :succeeded | :failed
 
   taken = @nodes[at].step.resources
   @free.processors += taken.processors
   @free.memory += taken.memory
   @running_count -= 1
-  @nodes[at].state = :succeeded
-  at
+  if outcome.is_done() { @done_count += 1 }
+  @nodes[at].state = outcome
+}
+
+// Gives up every step that needs this one, directly or not.
+pub fn Plan.block_dependents(edit self, lost: Position) {
+  var unvisited = copy @dependents[lost]
+  while unvisited.pop() is some(at) {
+    if @nodes[at].state is :pending {
+      @nodes[at].state = :blocked
+      unvisited.extend(@dependents[at])
+    }
+  }
 }

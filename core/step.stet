@@ -22,10 +22,18 @@ pub data Step {
   resources: Resources,
 }
 
-pub type State = pending | running | succeeded
+pub type State =
+  | pending
+  | running
+  | succeeded
+  | failed
+  | blocked  // It will never start, because a step that it needs has failed or is blocked.
 
 // Whether the steps that need this one may use its output.
 pub fn State.is_done(self) -> Bool { self is :succeeded }
+
+// Whether the steps that need this one can never start.
+pub fn State.is_lost(self) -> Bool { self is :failed | :blocked }
 
 // Why a call was refused.
 pub type Problem =

@@ -27,7 +27,7 @@ struct Step {
 };
 
 struct Action {
-  enum Kind { launch, wait, built } kind;
+  enum Kind { launch, wait, built, failed } kind;
   StepId step = 0;  // Only for launch.
 };
 
@@ -35,6 +35,8 @@ enum class State {
   pending = dispatcher_State_pending,
   running = dispatcher_State_running,
   succeeded = dispatcher_State_succeeded,
+  failed = dispatcher_State_failed,
+  blocked = dispatcher_State_blocked,
 };
 
 // A call was refused, and changed nothing.
@@ -74,11 +76,14 @@ class Dispatcher {
       case dispatcher_Action_launch: return {Action::launch, action.launch};
       case dispatcher_Action_wait: return {Action::wait};
       case dispatcher_Action_built: return {Action::built};
+      case dispatcher_Action_failed: return {Action::failed};
     }
     throw std::logic_error("dispatcher.hpp doesn't know this action");
   }
 
   void report_success(StepId id) { check(dispatcher_Dispatcher_report_success(&handle_, id)); }
+
+  void report_failure(StepId id) { check(dispatcher_Dispatcher_report_failure(&handle_, id)); }
 
   State state(StepId id) const {
     dispatcher_StateOrProblem result = dispatcher_Dispatcher_state(&handle_, id);

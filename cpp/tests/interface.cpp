@@ -43,6 +43,15 @@ static void runs_in_order_within_limits() {
   EXPECT(is(build.next(), Action::built));
 }
 
+static void a_failure_blocks_what_needs_it() {
+  Dispatcher build({4, 100});
+  build.add({job(1), job(2, {1})});
+  EXPECT(is(build.next(), Action::launch, 1));
+  build.report_failure(1);
+  EXPECT(build.state(1) == State::failed && build.state(2) == State::blocked);
+  EXPECT(is(build.next(), Action::failed));
+}
+
 static void refusals_are_thrown() {
   Dispatcher build({4, 100});
   build.add({job(1)});
@@ -57,5 +66,6 @@ static void refusals_are_thrown() {
 
 int main() {
   runs_in_order_within_limits();
+  a_failure_blocks_what_needs_it();
   refusals_are_thrown();
 }
