@@ -1,7 +1,10 @@
 // Chooses which build step to launch next. The caller launches the processes and examines the
 // files, and this library only decides.
 
-import ./core/plan { Plan }
+import ./core/chains { Chains }
+import ./core/plan { Plan, Position }
+import ./core/queue { Queue }
+import ./core/ranking { Entry }
 import ./core/step { Problem, Resources, State, Step, StepId }
 
 // What the caller should do now.
@@ -12,32 +15,62 @@ pub type Action =
   | failed          // Some step has failed, and all that could be done without it has been.
 
 // One build.
-pub type Dispatcher { plan: Plan }
+pub type Dispatcher {
+  plan: Plan,
+  chains: Chains = Chains.new(),
+  queue: Queue = Queue.new(),
+  unsettled: List<Position> = [],  // Steps whose entries in the queue may be out of date.
+}
 
 // Begins a build that has no steps yet. Its running steps will never take more than `limits`.
 export fn Dispatcher.new(limits: Resources) -> Dispatcher { Dispatcher { plan: Plan.new(limits) } }
 
 // Adds all of the steps, or none. They may need each other in any order, and any step that was
 // added before.
-export fn Dispatcher.add(edit self, steps: [Step]) fails Problem { @plan.add(steps) }
+export fn Dispatcher.add(edit self, steps: [Step]) fails Problem {
+  added = @plan.add(steps)
+  @chains.add(@plan, added)
+  @queue.grow_by(added.size)
+  @unsettled.extend(added)
+}
 
 // Makes one decision. Call it again until it says to wait, or that the build is over.
+//
+// Of the ready steps that fit, it launches the one that heads the longest remaining chain, and in a
+// tie, the one that was added first.
 export fn Dispatcher.next(edit self) -> Action {
-  for at in 0..@plan.nodes.size {
-    @plan.catch_up(at)
-    if @plan.nodes[at].is_ready() and @plan.nodes[at].step.resources.fits_in(@plan.free) {
-      @plan.start(at)
-      return :launch(@plan.nodes[at].step.id)
-    }
+  @settle()
+  if @queue.best_within(@plan.free) is some(best) {
+    @queue.remove(best.position)
+    @plan.start(best.position)
+    return :launch(@plan.nodes[best.position].step.id)
   }
 
   if @plan.running_count > 0 { return :wait }
   if @plan.done_count == @plan.nodes.size { :built } else { :failed }
 }
 
+// Brings the queue up to date with all that has been added and reported.
+fn Dispatcher.settle(edit self) {
+  @unsettled.append(@chains.refresh(@plan))
+  while @unsettled.pop() is some(at) {
+    @plan.catch_up(at)
+    node = @plan.nodes[at]
+    if node.is_ready() {
+      @queue.put(Entry {
+        position: at,
+        priority: @chains.lengths[at],
+        resources: node.step.resources,
+      })
+    }
+  }
+}
+
 // Reports that a running step has succeeded.
 export fn Dispatcher.report_success(edit self, id: StepId) fails Problem {
-  @plan.finish(@plan.find_running(id), :succeeded)
+  at = @plan.find_running(id)
+  @plan.finish(at, :succeeded)
+  @unsettled.extend(@plan.dependents[at])
 }
 
 // Reports that a running step has failed, or couldn't be launched. The steps that need it are
@@ -45,7 +78,8 @@ export fn Dispatcher.report_success(edit self, id: StepId) fails Problem {
 export fn Dispatcher.report_failure(edit self, id: StepId) fails Problem {
   at = @plan.find_running(id)
   @plan.finish(at, :failed)
-  @plan.block_dependents(at)
+  blocked = @plan.block_dependents(at)
+  @chains.remove(@plan, blocked)
 }
 
 // Returns how far a step has got.

@@ -1,11 +1,13 @@
-// A step that takes one processor and no memory.
+// A step that takes one processor and no memory, for a millisecond.
 fn job(id: StepId, needs: [StepId] = []) -> Step {
-  Step { id, needs, resources: Resources { processors: 1, memory: 0 } }
+  Step { id, needs, resources: Resources { processors: 1, memory: 0 }, duration_ms: 1 }
 }
 
 fn Step.taking(self, processors: u32, memory: u64) -> Step {
   Step { ..self, resources: Resources { processors, memory } }
 }
+
+fn Step.lasting(self, duration_ms: u32) -> Step { Step { ..self, duration_ms } }
 
 // A build with four processors and 100 units of memory.
 fn build_of(steps: [Step]) -> Dispatcher {
@@ -59,7 +61,12 @@ test "running steps stay within the memory limit" {
 test "the largest limits don't overflow" {
   most = Resources { processors: u32.max_value(), memory: u64.max_value() }
   var build = Dispatcher.new(most)
-  build.add([Step { id: u64.max_value(), resources: most }, Step { id: 0, resources: most }])
+  build.add([u64.max_value(), 0].map(id => Step {
+    id,
+    resources: most,
+    duration_ms: u32.max_value(),
+  }))
+
   expect build.launch_all() == [u64.max_value()]
   build.finish(u64.max_value())
   expect build.launch_all() == [0]
@@ -106,4 +113,54 @@ test "steps that are added after a failure are blocked by it too" {
   build.add([job(2, [3]), job(3, [1])])
   expect build.state(2) == :blocked and build.state(3) == :blocked
   expect build.next() == :failed
+}
+
+test "the longest chain goes first, and not the longest step or the most dependents" {
+  var build = build_of([
+    job(1).lasting(50),
+    job(2).lasting(10),
+    job(21, [2]).lasting(30),
+    job(22, [2]).lasting(30),
+    job(3).lasting(1),
+    job(31, [3]).lasting(25),
+    job(32, [31]).lasting(25),
+  ])
+  expect build.launch_all() == [3, 1, 2]
+}
+
+test "in a tie, the step that was added first goes first" {
+  var build = build_of([job(9).lasting(0), job(3).lasting(0), job(5).lasting(0)])
+  expect build.launch_all() == [9, 3, 5]
+}
+
+test "a step that doesn't fit is overtaken by the best one that does" {
+  var build = build_of([
+    job(1).lasting(9).taking(1, 60),
+    job(2).lasting(8).taking(1, 60),
+    job(3).lasting(7).taking(4, 0),
+    job(4).lasting(5).taking(1, 40),
+    job(5).lasting(6).taking(2, 40),
+  ])
+  expect build.launch_all() == [1, 5]
+}
+
+test "a step that's added later lengthens the chains that lead to it" {
+  var build = build_of([job(1).lasting(10), job(2), job(3, [2]), job(4).lasting(99).taking(4, 0)])
+  expect build.launch_all() == [4]
+  build.add([job(5, [3]).lasting(20)])
+  build.finish(4)
+  expect build.launch_all() == [2, 1]
+}
+
+test "a blocked step no longer counts in a chain" {
+  var build = build_of([
+    job(1).lasting(5).taking(4, 0),
+    job(2),
+    job(3, [2]),
+    job(4, [1, 3]).lasting(100),
+    job(5).lasting(10),
+  ])
+  expect build.launch_all() == [1]
+  build.report_failure(1)
+  expect build.launch_all() == [5, 2]
 }

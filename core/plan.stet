@@ -33,7 +33,8 @@ pub fn Plan.find(self, id: StepId) -> Position fails Problem {
 }
 
 // Adds all of the steps, or none. They may need each other, and steps that were added before.
-pub fn Plan.add(edit self, steps: [Step]) fails Problem {
+// Returns their positions, with each after all that it needs.
+pub fn Plan.add(edit self, steps: [Step]) -> List<Position> fails Problem {
   nodes = @nodes_for(steps)
   order = needs_first(nodes, @nodes.size)
 
@@ -48,6 +49,8 @@ pub fn Plan.add(edit self, steps: [Step]) fails Problem {
   for at in order {
     if @nodes[at].needs.any(need => @nodes[need].state.is_lost()) { @nodes[at].state = :blocked }
   }
+
+  order
 }
 
 // Checks each new step, and finds the positions of its needs.
@@ -116,13 +119,16 @@ pub fn Plan.finish(edit self, at: Position, outcome: State) {
   @nodes[at].state = outcome
 }
 
-// Gives up every step that needs this one, directly or not.
-pub fn Plan.block_dependents(edit self, lost: Position) {
-  var unvisited = copy @dependents[lost]
+// Gives up every step that needs this one, directly or not, and returns those steps.
+pub fn Plan.block_dependents(edit self, lost: Position) -> List<Position> {
+  var blocked = List<Position>(), unvisited = copy @dependents[lost]
   while unvisited.pop() is some(at) {
     if @nodes[at].state is :pending {
       @nodes[at].state = :blocked
+      blocked.push(at)
       unvisited.extend(@dependents[at])
     }
   }
+
+  blocked
 }

@@ -20,6 +20,7 @@ pub data Step {
   id: StepId,
   needs: List<StepId> = [],  // The steps whose outputs this one reads, in any order.
   resources: Resources,
+  duration_ms: u32,  // How long it took before, or a guess. It only affects the order of launches.
 }
 
 pub type State =

@@ -24,6 +24,7 @@ struct Step {
   StepId id = 0;
   std::vector<StepId> needs;
   Resources resources = {1, 0};
+  std::uint32_t duration_ms = 1;
 };
 
 struct Action {
@@ -103,6 +104,7 @@ class Dispatcher {
     lent.id = step.id;
     lent.needs = lend_list<dispatcher_U64List>(step.needs);
     lent.resources = step.resources;
+    lent.duration_ms = step.duration_ms;
     return lent;
   }
 

@@ -43,6 +43,14 @@ static void runs_in_order_within_limits() {
   EXPECT(is(build.next(), Action::built));
 }
 
+static void the_longest_goes_first() {
+  Step slow = job(2);
+  slow.duration_ms = UINT32_MAX;
+  Dispatcher build({1, 0});
+  build.add({job(1), slow});
+  EXPECT(is(build.next(), Action::launch, 2));
+}
+
 static void a_failure_blocks_what_needs_it() {
   Dispatcher build({4, 100});
   build.add({job(1), job(2, {1})});
@@ -66,6 +74,7 @@ static void refusals_are_thrown() {
 
 int main() {
   runs_in_order_within_limits();
+  the_longest_goes_first();
   a_failure_blocks_what_needs_it();
   refusals_are_thrown();
 }
