@@ -5,11 +5,12 @@ import ./core/chains { Chains }
 import ./core/plan { Plan, Position }
 import ./core/queue { Queue }
 import ./core/ranking { Entry }
-import ./core/step { Problem, Resources, State, Step, StepId }
+import ./core/step { Fingerprint, Problem, Receipt, Resources, State, Step, StepId }
 
 // What the caller should do now.
 pub type Action =
   | launch(StepId)  // Start this step, and report how it ends. It already counts as running.
+  | skip(StepId)    // This step is current. It already counts as done, so don't report it.
   | wait            // Nothing can start until a running step has been reported.
   | built           // Every step is done.
   | failed          // Some step has failed, and all that could be done without it has been.
@@ -36,14 +37,22 @@ export fn Dispatcher.add(edit self, steps: [Step]) fails Problem {
 
 // Makes one decision. Call it again until it says to wait, or that the build is over.
 //
-// Of the ready steps that fit, it launches the one that heads the longest remaining chain, and in a
-// tie, the one that was added first.
+// It skips any ready step that's current. Otherwise, of the ready steps that fit, it launches the
+// one that heads the longest remaining chain, and in a tie, the one that was added first.
 export fn Dispatcher.next(edit self) -> Action {
   @settle()
   if @queue.best_within(@plan.free) is some(best) {
-    @queue.remove(best.position)
-    @plan.start(best.position)
-    return :launch(@plan.nodes[best.position].step.id)
+    at = best.position
+    id = @plan.nodes[at].step.id
+    @queue.remove(at)
+    if @plan.current_output(at) is some(output) {
+      @plan.skip(at, output)
+      @unsettled.extend(@plan.dependents[at])
+      return :skip(id)
+    }
+
+    @plan.start(at)
+    return :launch(id)
   }
 
   if @plan.running_count > 0 { return :wait }
@@ -55,22 +64,31 @@ fn Dispatcher.settle(edit self) {
   @unsettled.append(@chains.refresh(@plan))
   while @unsettled.pop() is some(at) {
     @plan.catch_up(at)
-    node = @plan.nodes[at]
-    if node.is_ready() {
-      @queue.put(Entry {
-        position: at,
-        priority: @chains.lengths[at],
-        resources: node.step.resources,
-      })
-    }
+    if @plan.nodes[at].is_ready() { @queue.put(entry_for(@plan, at, @chains.lengths[at])) }
   }
 }
 
-// Reports that a running step has succeeded.
-export fn Dispatcher.report_success(edit self, id: StepId) fails Problem {
+// A skip takes no room. It goes ahead of every launch, since it may make a better step ready.
+fn entry_for(plan: Plan, at: Position, chain: Int) -> Entry {
+  if plan.current_output(at) is none {
+    return Entry { position: at, priority: chain, resources: plan.nodes[at].step.resources }
+  }
+
+  Entry {
+    position: at,
+    priority: Int.max_value(),
+    resources: Resources { processors: 0, memory: 0 },
+  }
+}
+
+// Reports that a running step has succeeded, and what it wrote. Save the receipt that this returns,
+// and pass it as the step's `last_run` in the next build.
+export fn Dispatcher.report_success(edit self, id: StepId, output: Fingerprint) -> Receipt
+    fails Problem {
   at = @plan.find_running(id)
-  @plan.finish(at, :succeeded)
+  @plan.finish(at, :succeeded(output))
   @unsettled.extend(@plan.dependents[at])
+  Receipt { sources: @plan.nodes[at].step.sources, inputs: @plan.inputs(at), output }
 }
 
 // Reports that a running step has failed, or couldn't be launched. The steps that need it are

@@ -1,6 +1,11 @@
+import ./core/step { Input }
+
+fn hash(n: u64) -> Fingerprint { Fingerprint { high: 0, low: n } }
+
 // A step that takes one processor and no memory, for a millisecond.
 fn job(id: StepId, needs: [StepId] = []) -> Step {
-  Step { id, needs, resources: Resources { processors: 1, memory: 0 }, duration_ms: 1 }
+  resources = Resources { processors: 1, memory: 0 }
+  Step { id, needs, resources, duration_ms: 1, sources: hash(0) }
 }
 
 fn Step.taking(self, processors: u32, memory: u64) -> Step {
@@ -8,6 +13,13 @@ fn Step.taking(self, processors: u32, memory: u64) -> Step {
 }
 
 fn Step.lasting(self, duration_ms: u32) -> Step { Step { ..self, duration_ms } }
+
+// The step as it is after a build in which each step's output was the hash of its id.
+fn Step.built_before(self) -> Step {
+  inputs = @needs.map(need => Input { step: need, output: hash(need) })
+  last_run = Receipt { sources: @sources, inputs, output: hash(@id) }
+  Step { ..self, last_run, output_on_disk: hash(@id) }
+}
 
 // A build with four processors and 100 units of memory.
 fn build_of(steps: [Step]) -> Dispatcher {
@@ -23,7 +35,7 @@ fn Dispatcher.launch_all(edit self) -> List<StepId> {
   launched
 }
 
-fn Dispatcher.finish(edit self, id: StepId) { @report_success(id) }
+fn Dispatcher.finish(edit self, id: StepId) { _ = @report_success(id, hash(id)) }
 
 test "a build with no steps is built" {
   var build = build_of([])
@@ -61,11 +73,7 @@ test "running steps stay within the memory limit" {
 test "the largest limits don't overflow" {
   most = Resources { processors: u32.max_value(), memory: u64.max_value() }
   var build = Dispatcher.new(most)
-  build.add([u64.max_value(), 0].map(id => Step {
-    id,
-    resources: most,
-    duration_ms: u32.max_value(),
-  }))
+  build.add([u64.max_value(), 0].map(id => job(id).taking(most.processors, most.memory)))
 
   expect build.launch_all() == [u64.max_value()]
   build.finish(u64.max_value())
@@ -163,4 +171,56 @@ test "a blocked step no longer counts in a chain" {
   expect build.launch_all() == [1]
   build.report_failure(1)
   expect build.launch_all() == [5, 2]
+}
+
+test "a receipt says what the step read and wrote" {
+  var build = build_of([job(1).built_before(), Step { ..job(2, [1]), sources: hash(7) }])
+  expect build.next() == :skip(1) and build.next() == :launch(2)
+  inputs: List<Input> = [Input { step: 1, output: hash(1) }]
+  expect build.report_success(2, hash(8)) == Receipt { sources: hash(7), inputs, output: hash(8) }
+  expect build.state(1) == :skipped(hash(1)) and build.state(2) == :succeeded(hash(8))
+  expect build.finish(1) fails :not_running(1)
+  expect build.next() == :built
+}
+
+test "a step is skipped if its need ran again and came out the same" {
+  is_same = each(true, false)
+  var build = build_of([job(1), job(2, [1]).built_before()])
+  expect build.next() == :launch(1) and build.next() == :wait
+  _ = build.report_success(1, Fingerprint { high: if is_same { 0 } else { 1 }, low: 1 })
+  expect build.next() == if is_same { :skip(2) } else { :launch(2) }
+}
+
+test "a step runs if anything about it has changed" {
+  before = job(9, [1, 2]).built_before()
+  now = each(
+    Step { ..before, sources: hash(5) },
+    Step { ..before, last_run: none },
+    Step { ..before, output_on_disk: none },
+    Step { ..before, output_on_disk: hash(5) },
+    Step { ..before, needs: [1] },
+    Step { ..before, needs: [1, 2, 3] },
+  )
+  var build = build_of([job(1), job(2), job(3), now])
+  for id in build.launch_all() { build.finish(id) }
+  expect build.next() == :launch(9)
+}
+
+test "a step runs if two of its needs have swapped outputs" {
+  var build = build_of([job(1), job(2), job(3, [1, 2]).built_before()])
+  for id in build.launch_all() { _ = build.report_success(id, hash(3 - id)) }
+  expect build.next() == :launch(3)
+}
+
+test "the order of a step's needs, and repeats among them, aren't a change" {
+  var build = build_of([job(1), job(2), Step { ..job(3, [1, 2]).built_before(), needs: [2, 1, 2] }])
+  for id in build.launch_all() { build.finish(id) }
+  expect build.next() == :skip(3)
+}
+
+test "skips take no room, and come before launches" {
+  var build = build_of([job(1).taking(4, 100), job(2).built_before(), job(3, [2]).lasting(9)])
+  expect build.next() == :skip(2) and build.launch_all() == [3]
+  build.add([job(4).taking(4, 100).built_before()])
+  expect build.next() == :skip(4)
 }

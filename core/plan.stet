@@ -2,7 +2,7 @@
 // may happen, and leaves the choice of what does happen to the dispatcher.
 
 import graph
-import ./step { Problem, Resources, State, Step, StepId }
+import ./step { Fingerprint, Input, Problem, Resources, State, Step, StepId }
 
 // Inside the library a step goes by its position, which counts up in the order of adding.
 pub type Position = Size
@@ -91,6 +91,32 @@ pub fn Plan.catch_up(edit self, at: Position) {
 // Whether the step was free to start when `catch_up` was last called for it.
 pub fn Node.is_ready(self) -> Bool { @state is :pending and @needs_met == @needs.size }
 
+// The outputs of a step's needs, which all have to be done.
+pub fn Plan.inputs(self, at: Position) -> List<Input> {
+  @nodes[at].needs.map(need => Input {
+    step: @nodes[need].step.id,
+    output: @nodes[need].state.output() else panic("a step's needs are done before it's looked at"),
+  })
+}
+
+// Returns a ready step's output if running it again would change nothing.
+pub fn Plan.current_output(self, at: Position) -> Fingerprint? {
+  step = @nodes[at].step
+  last = try step.last_run
+  if step.sources != last.sources or step.output_on_disk != last.output { return none }
+
+  // The order of the needs can differ from build to build, and doesn't matter.
+  inputs = @inputs(at)
+  if inputs == last.inputs or Set.of(inputs) == Set.of(last.inputs) { last.output } else { none }
+}
+
+pub fn Plan.skip(edit self, at: Position, output: Fingerprint) {
+  require @nodes[at].is_ready()
+
+  @done_count += 1
+  @nodes[at].state = :skipped(output)
+}
+
 pub fn Plan.start(edit self, at: Position) {
   require @nodes[at].is_ready(), @nodes[at].step.resources.fits_in(@free)
 
@@ -109,7 +135,7 @@ pub fn Plan.find_running(self, id: StepId) -> Position fails Problem {
 
 // Ends a running step, and gives back what it took.
 pub fn Plan.finish(edit self, at: Position, outcome: State) {
-  require @nodes[at].state is :running, outcome is :succeeded | :failed
+  require @nodes[at].state is :running, outcome is :succeeded(_) | :failed
 
   taken = @nodes[at].step.resources
   @free.processors += taken.processors

@@ -3,7 +3,8 @@
 // No type here has a range, because a C++ caller that broke one would be aborted. Every number is
 // either accepted or refused with a Problem.
 
-// The caller's name for a step, such as an asset's id or a hash of its path.
+// The caller's name for a step, such as an asset's id or a hash of its path. Receipts
+// mention it, so it has to be the same from one build to the next.
 pub type StepId = u64
 
 // What a step takes while it runs, or what all the running steps may take together.
@@ -16,22 +17,43 @@ pub fn Resources.fits_in(self, room: Resources) -> Bool {
   @processors <= room.processors and @memory <= room.memory
 }
 
+// A 128-bit hash of some contents, made by the caller. The library only compares them.
+pub data Fingerprint { high: u64, low: u64 }
+
+// The output of one step, as another step read it.
+pub data Input { step: StepId, output: Fingerprint }
+
+// What a successful run read and wrote. The caller saves it, and hands it back in the next build.
+pub data Receipt { sources: Fingerprint, inputs: List<Input>, output: Fingerprint }
+
 pub data Step {
   id: StepId,
   needs: List<StepId> = [],  // The steps whose outputs this one reads, in any order.
   resources: Resources,
   duration_ms: u32,  // How long it took before, or a guess. It only affects the order of launches.
+  // Covers all that the step reads apart from its needs' outputs: its command, tool and files.
+  sources: Fingerprint,
+  last_run: Receipt? = none,            // From its last success, if it has had one.
+  output_on_disk: Fingerprint? = none,  // Its output as it is now, or none if that's missing.
 }
 
 pub type State =
   | pending
   | running
-  | succeeded
+  | succeeded(Fingerprint)  // It ran, and wrote this output.
+  | skipped(Fingerprint)    // It was found current, with this output.
   | failed
   | blocked  // It will never start, because a step that it needs has failed or is blocked.
 
-// Whether the steps that need this one may use its output.
-pub fn State.is_done(self) -> Bool { self is :succeeded }
+// What the steps that need this one will read, once they may.
+pub fn State.output(self) -> Fingerprint? {
+  match self {
+    :succeeded(output) | :skipped(output) => output
+    :pending | :running | :failed | :blocked => none
+  }
+}
+
+pub fn State.is_done(self) -> Bool { @output() is not none }
 
 // Whether the steps that need this one can never start.
 pub fn State.is_lost(self) -> Bool { self is :failed | :blocked }

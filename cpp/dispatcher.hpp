@@ -4,6 +4,7 @@
 
 #include <cstdint>
 #include <memory>
+#include <optional>
 #include <stdexcept>
 #include <string>
 #include <utility>
@@ -19,23 +20,36 @@ namespace dispatch {
 
 using StepId = std::uint64_t;
 using Resources = dispatcher_Resources;
+using Fingerprint = dispatcher_Fingerprint;
+using Input = dispatcher_Input;
+
+// What a successful run read and wrote. Save it, and hand it back in the next build.
+struct Receipt {
+  Fingerprint sources = {};
+  std::vector<Input> inputs;
+  Fingerprint output = {};
+};
 
 struct Step {
   StepId id = 0;
   std::vector<StepId> needs;
   Resources resources = {1, 0};
   std::uint32_t duration_ms = 1;
+  Fingerprint sources = {};  // Its command, tool and files, apart from its needs' outputs.
+  std::optional<Receipt> last_run;
+  std::optional<Fingerprint> output_on_disk;
 };
 
 struct Action {
-  enum Kind { launch, wait, built, failed } kind;
-  StepId step = 0;  // Only for launch.
+  enum Kind { launch, skip, wait, built, failed } kind;
+  StepId step = 0;  // Only for launch and skip.
 };
 
 enum class State {
   pending = dispatcher_State_pending,
   running = dispatcher_State_running,
   succeeded = dispatcher_State_succeeded,
+  skipped = dispatcher_State_skipped,
   failed = dispatcher_State_failed,
   blocked = dispatcher_State_blocked,
 };
@@ -75,6 +89,7 @@ class Dispatcher {
     dispatcher_Action action = dispatcher_Dispatcher_next(&handle_);
     switch (action.kind) {
       case dispatcher_Action_launch: return {Action::launch, action.launch};
+      case dispatcher_Action_skip: return {Action::skip, action.skip};
       case dispatcher_Action_wait: return {Action::wait};
       case dispatcher_Action_built: return {Action::built};
       case dispatcher_Action_failed: return {Action::failed};
@@ -82,17 +97,31 @@ class Dispatcher {
     throw std::logic_error("dispatcher.hpp doesn't know this action");
   }
 
-  void report_success(StepId id) { check(dispatcher_Dispatcher_report_success(&handle_, id)); }
+  Receipt report_success(StepId id, Fingerprint output) {
+    dispatcher_ReceiptOrProblem result = dispatcher_Dispatcher_report_success(&handle_, id, &output);
+    if (result.kind == dispatcher_ReceiptOrProblem_failed) refuse(result.failed);
+    Owner<dispatcher_Receipt> receipt(&result.ok, dispatcher_drop_Receipt);
+    return {receipt->sources, copy_list<Input>(receipt->inputs), receipt->output};
+  }
 
   void report_failure(StepId id) { check(dispatcher_Dispatcher_report_failure(&handle_, id)); }
 
   State state(StepId id) const {
     dispatcher_StateOrProblem result = dispatcher_Dispatcher_state(&handle_, id);
     if (result.kind == dispatcher_StateOrProblem_failed) refuse(result.failed);
-    return static_cast<State>(result.ok);
+    return static_cast<State>(result.ok.kind);
   }
 
  private:
+  // Frees what the library returned, even if copying it throws.
+  template <class Value>
+  using Owner = std::unique_ptr<Value, void (*)(Value *)>;
+
+  template <class Item, class List>
+  static std::vector<Item> copy_list(const List &list) {
+    return std::vector<Item>(list.data, list.data + list.size);
+  }
+
   // A capacity of 0 tells the library that the items are ours, so it neither changes nor frees them.
   template <class List, class Item>
   static List lend_list(const std::vector<Item> &items) {
@@ -105,6 +134,14 @@ class Dispatcher {
     lent.needs = lend_list<dispatcher_U64List>(step.needs);
     lent.resources = step.resources;
     lent.duration_ms = step.duration_ms;
+    lent.sources = step.sources;
+    if (const auto &last = step.last_run) {
+      lent.last_run.is_some = true;
+      lent.last_run.value.sources = last->sources;
+      lent.last_run.value.inputs = lend_list<dispatcher_InputList>(last->inputs);
+      lent.last_run.value.output = last->output;
+    }
+    if (step.output_on_disk) lent.output_on_disk = {true, *step.output_on_disk};
     return lent;
   }
 
@@ -113,7 +150,7 @@ class Dispatcher {
   }
 
   [[noreturn]] static void refuse(dispatcher_Problem &problem) {
-    std::unique_ptr<dispatcher_Problem, void (*)(dispatcher_Problem *)> owner(&problem, dispatcher_drop_Problem);
+    Owner<dispatcher_Problem> owner(&problem, dispatcher_drop_Problem);
     switch (problem.kind) {
       case dispatcher_Problem_duplicate_step:
         throw Refused(Refused::duplicate_step, "a step was added twice", {problem.duplicate_step});
@@ -122,8 +159,7 @@ class Dispatcher {
       case dispatcher_Problem_exceeds_limits:
         throw Refused(Refused::exceeds_limits, "a step needs more than the limits allow", {problem.exceeds_limits});
       case dispatcher_Problem_cycle:
-        throw Refused(Refused::cycle, "steps need each other in a cycle",
-                      std::vector<StepId>(problem.cycle.data, problem.cycle.data + problem.cycle.size));
+        throw Refused(Refused::cycle, "steps need each other in a cycle", copy_list<StepId>(problem.cycle));
       case dispatcher_Problem_not_running:
         throw Refused(Refused::not_running, "the step isn't running", {problem.not_running});
     }

@@ -34,12 +34,12 @@ static void runs_in_order_within_limits() {
   EXPECT(is(build.next(), Action::launch, 1));
   EXPECT(is(build.next(), Action::wait));
   EXPECT(build.state(1) == State::running && build.state(2) == State::pending);
-  build.report_success(1);
+  build.report_success(1, {});
   EXPECT(build.state(1) == State::succeeded);
   EXPECT(is(build.next(), Action::launch, 2));
-  build.report_success(2);
+  build.report_success(2, {});
   EXPECT(is(build.next(), Action::launch, UINT64_MAX));
-  build.report_success(UINT64_MAX);
+  build.report_success(UINT64_MAX, {});
   EXPECT(is(build.next(), Action::built));
 }
 
@@ -60,6 +60,28 @@ static void a_failure_blocks_what_needs_it() {
   EXPECT(is(build.next(), Action::failed));
 }
 
+// Runs step 1 to the given output, and returns what becomes of `second`, which needs it.
+static Action after_first(Dispatcher &build, Fingerprint output, const Step &second) {
+  build.add({job(1), second});
+  EXPECT(is(build.next(), Action::launch, 1));
+  build.report_success(1, output);
+  return build.next();
+}
+
+static void a_receipt_lets_the_next_build_skip() {
+  Step second = job(2, {1});
+  second.sources = {3, 4};
+  Dispatcher clean({1, 0}), same({1, 0}), changed({1, 0}), deleted({1, 0});
+  EXPECT(is(after_first(clean, {1, 2}, second), Action::launch, 2));
+  second.last_run = clean.report_success(2, {5, 6});
+  EXPECT(is(after_first(deleted, {1, 2}, second), Action::launch, 2));
+
+  second.output_on_disk = {5, 6};
+  EXPECT(is(after_first(changed, {9, 2}, second), Action::launch, 2));
+  EXPECT(is(after_first(same, {1, 2}, second), Action::skip, 2));
+  EXPECT(same.state(2) == State::skipped);
+}
+
 static void refusals_are_thrown() {
   Dispatcher build({4, 100});
   build.add({job(1)});
@@ -68,7 +90,7 @@ static void refusals_are_thrown() {
   EXPECT(is_refused(Refused::unknown_step, {9}, [&] { build.state(9); }));
   EXPECT(is_refused(Refused::exceeds_limits, {2}, [&] { build.add({job(2, {}, {5, 0})}); }));
   EXPECT(is_refused(Refused::cycle, {2, 3}, [&] { build.add({job(2, {3}), job(3, {2})}); }));
-  EXPECT(is_refused(Refused::not_running, {1}, [&] { build.report_success(1); }));
+  EXPECT(is_refused(Refused::not_running, {1}, [&] { build.report_success(1, {}); }));
   EXPECT(is(build.next(), Action::launch, 1));
 }
 
@@ -76,5 +98,6 @@ int main() {
   runs_in_order_within_limits();
   the_longest_goes_first();
   a_failure_blocks_what_needs_it();
+  a_receipt_lets_the_next_build_skip();
   refusals_are_thrown();
 }
