@@ -27,12 +27,26 @@ pub type Dispatcher {
 export fn Dispatcher.new(limits: Resources) -> Dispatcher { Dispatcher { plan: Plan.new(limits) } }
 
 // Adds all of the steps, or none. They may need each other in any order, and any step that was
-// added before.
+// added before. This can be called at any point in the build, even after it was over.
 export fn Dispatcher.add(edit self, steps: [Step]) fails Problem {
   added = @plan.add(steps)
   @chains.add(@plan, added)
   @queue.grow_by(added.size)
   @unsettled.extend(added)
+}
+
+// Makes a step that hasn't started wait for another, and read its output.
+//
+// Steps only start in `next`. So if a step's output names more work, add that work and its needs
+// before you call `next` again, whether the step succeeded or was skipped. The steps that need it
+// can't have started by then.
+export fn Dispatcher.add_need(edit self, id: StepId, needed: StepId) fails Problem {
+  at = @plan.find(id)
+  need = @plan.find(needed)
+  @plan.add_need(at, need)
+  @chains.add_need(@plan, at, need)
+  @unsettled.push(at)
+  if @plan.nodes[need].state.is_lost() { @block([at]) }
 }
 
 // Makes one decision. Call it again until it says to wait, or that the build is over.
@@ -64,7 +78,11 @@ fn Dispatcher.settle(edit self) {
   @unsettled.append(@chains.refresh(@plan))
   while @unsettled.pop() is some(at) {
     @plan.catch_up(at)
-    if @plan.nodes[at].is_ready() { @queue.put(entry_for(@plan, at, @chains.lengths[at])) }
+    if @plan.nodes[at].is_ready() {
+      @queue.put(entry_for(@plan, at, @chains.lengths[at]))
+    } else {
+      @queue.remove(at)
+    }
   }
 }
 
@@ -96,7 +114,11 @@ export fn Dispatcher.report_success(edit self, id: StepId, output: Fingerprint) 
 export fn Dispatcher.report_failure(edit self, id: StepId) fails Problem {
   at = @plan.find_running(id)
   @plan.finish(at, :failed)
-  blocked = @plan.block_dependents(at)
+  @block(@plan.dependents[at])
+}
+
+fn Dispatcher.block(edit self, doomed: [Position]) {
+  blocked = @plan.block(doomed)
   @chains.remove(@plan, blocked)
 }
 

@@ -224,3 +224,71 @@ test "skips take no room, and come before launches" {
   build.add([job(4).taking(4, 100).built_before()])
   expect build.next() == :skip(4)
 }
+
+test "a step waits for work that its need discovered, whether that ran or was skipped" {
+  scan = each(job(1), job(1).built_before())
+  var build = build_of([scan, job(9, [1])])
+  if build.next() is :launch(id) { build.finish(id) }
+  build.add([job(2), job(3)])
+  build.add_need(9, 2)
+  build.add_need(9, 3)
+  expect build.launch_all() == [2, 3]
+  build.finish(3)
+  expect build.next() == :wait
+  build.finish(2)
+  expect build.launch_all() == [9]
+}
+
+test "a discovered need is an input like any other" {
+  is_found_again = each(true, false)
+  var build = build_of([job(1), Step { ..job(9, [1]).built_before(), needs: [] }])
+  if is_found_again { build.add_need(9, 1) }
+  expect build.next() == :launch(1)
+  build.finish(1)
+  expect build.next() == if is_found_again { :skip(9) } else { :launch(9) }
+}
+
+test "a ready step that gains a need goes back to waiting, and passes its chain on" {
+  var build =
+    build_of([job(1).lasting(99).taking(4, 0), job(2).lasting(50), job(3).lasting(9), job(4)])
+  expect build.launch_all() == [1]
+  build.add_need(2, 4)
+  build.finish(1)
+  expect build.launch_all() == [4, 3]
+}
+
+test "a discovered need on a failed step blocks, and a blocked step still takes needs" {
+  var build = build_of([job(1).lasting(9).taking(4, 0), job(2), job(3, [2]), job(4)])
+  expect build.launch_all() == [1]
+  build.report_failure(1)
+  build.add_need(2, 1)
+  expect build.state(2) == :blocked and build.state(3) == :blocked
+  build.add_need(2, 4)
+  expect build.launch_all() == [4]
+}
+
+test "a need that comes too late or closes a cycle is refused" {
+  var build = build_of([job(1), job(2, [1]), job(3, [2]), job(4, [3])])
+  expect build.launch_all() == [1]
+  expect build.add_need(1, 4) fails :already_started(1)
+  expect build.add_need(2, 9) fails :unknown_step(9)
+  expect build.add_need(9, 2) fails :unknown_step(9)
+  expect build.add_need(2, 2) fails :cycle([2])
+  expect build.add_need(2, 4) fails :cycle([4, 3, 2])
+  build.finish(1)
+  expect build.launch_all() == [2]
+}
+
+test "a cycle is found however many other steps hang on either end" {
+  (needs, dependents) = (each(0, 100), each(0, 100))
+  var build = build_of([job(1), job(2, [1]), job(3, [2]), job(4)])
+  for n in 0..needs {
+    build.add([job(StepId(1000 + n))])
+    build.add_need(3, StepId(1000 + n))
+  }
+
+  for n in 0..dependents { build.add([job(StepId(2000 + n), [1])]) }
+  expect build.add_need(1, 3) fails :cycle([3, 2, 1])
+  expect build.add_need(4, 3) succeeds
+  expect build.add_need(1, 4) fails :cycle([4, 3, 2, 1])
+}

@@ -26,6 +26,11 @@ pub fn Chains.add(edit self, plan: Plan, added: [Position]) {
   }
 }
 
+// Takes note that `at` has come to need `need`.
+pub fn Chains.add_need(edit self, plan: Plan, at: Position, need: Position) {
+  if plan.nodes[at].state is :pending { @note_change(plan, need, 0, @lengths[at]) }
+}
+
 // Takes steps that were just blocked out of the chains that led to them.
 pub fn Chains.remove(edit self, plan: Plan, blocked: [Position]) {
   for at in blocked {

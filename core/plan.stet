@@ -2,6 +2,7 @@
 // may happen, and leaves the choice of what does happen to the dispatcher.
 
 import graph
+import ./paths
 import ./step { Fingerprint, Input, Problem, Resources, State, Step, StepId }
 
 // Inside the library a step goes by its position, which counts up in the order of adding.
@@ -9,7 +10,7 @@ pub type Position = Size
 
 pub data Node {
   step: Step,
-  needs: List<Position>,
+  needs: List<Position>,  // Those of `step`, and then any that were discovered.
   // This many needs, from the first, are known to be done. So a step with many needs doesn't have
   // to look at them all each time that one finishes.
   needs_met: Size = 0,
@@ -81,6 +82,17 @@ fn needs_first(nodes: [Node], first: Position) -> List<Position> fails Problem {
   order.map(offset => first + offset)
 }
 
+// Makes a step that hasn't started need another.
+pub fn Plan.add_need(edit self, at: Position, need: Position) fails Problem {
+  if @nodes[at].state.has_started() { fail :already_started(@nodes[at].step.id) }
+  if paths.path_of_needs(self, need, at) is some(path) {
+    fail :cycle(path.map(on_path => @nodes[on_path].step.id))
+  }
+
+  @nodes[at].needs.push(need)
+  @dependents[need].push(at)
+}
+
 // Takes note of the needs that have finished since this was last called for the step.
 pub fn Plan.catch_up(edit self, at: Position) {
   var met = @nodes[at].needs_met
@@ -145,9 +157,9 @@ pub fn Plan.finish(edit self, at: Position, outcome: State) {
   @nodes[at].state = outcome
 }
 
-// Gives up every step that needs this one, directly or not, and returns those steps.
-pub fn Plan.block_dependents(edit self, lost: Position) -> List<Position> {
-  var blocked = List<Position>(), unvisited = copy @dependents[lost]
+// Gives up these steps and all that need them, directly or not. Returns those that were pending.
+pub fn Plan.block(edit self, doomed: [Position]) -> List<Position> {
+  var blocked = List<Position>(), unvisited = copy doomed
   while unvisited.pop() is some(at) {
     if @nodes[at].state is :pending {
       @nodes[at].state = :blocked

@@ -55,6 +55,8 @@ pub fn State.output(self) -> Fingerprint? {
 
 pub fn State.is_done(self) -> Bool { @output() is not none }
 
+pub fn State.has_started(self) -> Bool { self is not :pending | :blocked }
+
 // Whether the steps that need this one can never start.
 pub fn State.is_lost(self) -> Bool { self is :failed | :blocked }
 
@@ -65,6 +67,7 @@ pub type Problem =
   | exceeds_limits(StepId)  // The step wouldn't fit even if it ran alone.
   | cycle(List<StepId>)     // Each of these steps needs the next, and the last needs the first.
   | not_running(StepId)
+  | already_started(StepId)  // It has been launched or skipped, so it's too late for a new need.
 
 Problem is Shown {
   fn text(self) -> Text {
@@ -74,6 +77,7 @@ Problem is Shown {
       :exceeds_limits(id) => "step {id} needs more than the limits allow"
       :cycle(ids) => "these steps need each other in a cycle: {ids}"
       :not_running(id) => "step {id} isn't running"
+      :already_started(id) => "step {id} has already been launched or skipped"
     }
   }
 }

@@ -56,7 +56,7 @@ enum class State {
 
 // A call was refused, and changed nothing.
 struct Refused : std::runtime_error {
-  enum Kind { duplicate_step, unknown_step, exceeds_limits, cycle, not_running } kind;
+  enum Kind { duplicate_step, unknown_step, exceeds_limits, cycle, not_running, already_started } kind;
   std::vector<StepId> steps;  // The step at fault, or all the steps of a cycle.
 
   Refused(Kind why, const std::string &message, std::vector<StepId> ids)
@@ -84,6 +84,8 @@ class Dispatcher {
     for (const Step &step : steps) lent.push_back(lend(step));
     check(dispatcher_Dispatcher_add(&handle_, {lent.data(), lent.size()}));
   }
+
+  void add_need(StepId id, StepId needed) { check(dispatcher_Dispatcher_add_need(&handle_, id, needed)); }
 
   Action next() {
     dispatcher_Action action = dispatcher_Dispatcher_next(&handle_);
@@ -162,6 +164,8 @@ class Dispatcher {
         throw Refused(Refused::cycle, "steps need each other in a cycle", copy_list<StepId>(problem.cycle));
       case dispatcher_Problem_not_running:
         throw Refused(Refused::not_running, "the step isn't running", {problem.not_running});
+      case dispatcher_Problem_already_started:
+        throw Refused(Refused::already_started, "the step has already started", {problem.already_started});
     }
     throw std::logic_error("dispatcher.hpp doesn't know this problem");
   }

@@ -82,6 +82,18 @@ static void a_receipt_lets_the_next_build_skip() {
   EXPECT(same.state(2) == State::skipped);
 }
 
+static void a_discovered_step_is_waited_for() {
+  Dispatcher build({4, 0});
+  build.add({job(1), job(9, {1})});
+  EXPECT(is(build.next(), Action::launch, 1));
+  build.report_success(1, {});
+  build.add({job(2)});
+  build.add_need(9, 2);
+  EXPECT(is(build.next(), Action::launch, 2));
+  EXPECT(is(build.next(), Action::wait));
+  EXPECT(is_refused(Refused::already_started, {1}, [&] { build.add_need(1, 2); }));
+}
+
 static void refusals_are_thrown() {
   Dispatcher build({4, 100});
   build.add({job(1)});
@@ -99,5 +111,6 @@ int main() {
   the_longest_goes_first();
   a_failure_blocks_what_needs_it();
   a_receipt_lets_the_next_build_skip();
+  a_discovered_step_is_waited_for();
   refusals_are_thrown();
 }
