@@ -68,16 +68,3 @@ pub type Problem =
   | cycle(List<StepId>)     // Each of these steps needs the next, and the last needs the first.
   | not_running(StepId)
   | already_started(StepId)  // It has been launched or skipped, so it's too late for a new need.
-
-Problem is Shown {
-  fn text(self) -> Text {
-    match self {
-      :duplicate_step(id) => "step {id} was added twice"
-      :unknown_step(id) => "there's no step {id}"
-      :exceeds_limits(id) => "step {id} needs more than the limits allow"
-      :cycle(ids) => "these steps need each other in a cycle: {ids}"
-      :not_running(id) => "step {id} isn't running"
-      :already_started(id) => "step {id} has already been launched or skipped"
-    }
-  }
-}
