@@ -2,6 +2,7 @@
 // files, and this library only decides.
 
 import ./core/chains { Chains }
+import ./core/depths { Depths }
 import ./core/plan { Plan, Position }
 import ./core/queue { Queue }
 import ./core/ranking { Entry }
@@ -18,6 +19,7 @@ pub type Action =
 // One build.
 pub type Dispatcher {
   plan: Plan,
+  depths: Depths = Depths.new(),
   chains: Chains = Chains.new(),
   queue: Queue = Queue.new(),
   unsettled: List<Position> = [],  // Steps whose entries in the queue may be out of date.
@@ -30,6 +32,7 @@ export fn Dispatcher.new(limits: Resources) -> Dispatcher { Dispatcher { plan: P
 // added before. This can be called at any point in the build, even after it was over.
 export fn Dispatcher.add(edit self, steps: [Step]) fails Problem {
   added = @plan.add(steps)
+  @depths.add(@plan, added)
   @chains.add(@plan, added)
   @queue.grow_by(added.size)
   @unsettled.extend(added)
@@ -41,9 +44,14 @@ export fn Dispatcher.add(edit self, steps: [Step]) fails Problem {
 // before you call `next` again, whether the step succeeded or was skipped. The steps that need it
 // can't have started by then.
 export fn Dispatcher.add_need(edit self, id: StepId, needed: StepId) fails Problem {
-  at = @plan.find(id)
+  at = @plan.find_unstarted(id)
   need = @plan.find(needed)
+  if @depths.cycle_through(@plan, at, need) is some(cycle) {
+    fail :cycle(cycle.map(on_cycle => @plan.nodes[on_cycle].step.id))
+  }
+
   @plan.add_need(at, need)
+  @depths.add_need(@plan, at, need)
   @chains.add_need(@plan, at, need)
   @unsettled.push(at)
   if @plan.nodes[need].state.is_lost() { @block([at]) }
@@ -75,7 +83,7 @@ export fn Dispatcher.next(edit self) -> Action {
 
 // Brings the queue up to date with all that has been added and reported.
 fn Dispatcher.settle(edit self) {
-  @unsettled.append(@chains.refresh(@plan))
+  @unsettled.append(@chains.refresh(@plan, @depths))
   while @unsettled.pop() is some(at) {
     @plan.catch_up(at)
     if @plan.nodes[at].is_ready() {

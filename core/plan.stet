@@ -2,7 +2,6 @@
 // may happen, and leaves the choice of what does happen to the dispatcher.
 
 import graph
-import ./paths
 import ./step { Fingerprint, Input, Problem, Resources, State, Step, StepId }
 
 // Inside the library a step goes by its position, which counts up in the order of adding.
@@ -82,12 +81,15 @@ fn needs_first(nodes: [Node], first: Position) -> List<Position> fails Problem {
   order.map(offset => first + offset)
 }
 
-// Makes a step that hasn't started need another.
-pub fn Plan.add_need(edit self, at: Position, need: Position) fails Problem {
-  if @nodes[at].state.has_started() { fail :already_started(@nodes[at].step.id) }
-  if paths.path_of_needs(self, need, at) is some(path) {
-    fail :cycle(path.map(on_path => @nodes[on_path].step.id))
-  }
+pub fn Plan.find_unstarted(self, id: StepId) -> Position fails Problem {
+  at = @find(id)
+  if @nodes[at].state.has_started() { fail :already_started(id) }
+  at
+}
+
+// Makes a step need another. The caller has to see that this closes no cycle.
+pub fn Plan.add_need(edit self, at: Position, need: Position) {
+  require not @nodes[at].state.has_started()
 
   @nodes[at].needs.push(need)
   @dependents[need].push(at)

@@ -18,3 +18,6 @@ compile() {
 # The sanitizers also fail the test if the wrapper leaks what the library gave it.
 compile cpp/tests/interface.cpp interface -fsanitize=address,undefined -fno-sanitize-recover=all
 "$work/interface"
+
+compile cpp/tests/scale.cpp scale -O2
+"$work/scale" 100000

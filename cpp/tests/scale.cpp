@@ -1,0 +1,179 @@
+// Runs large builds of awkward shapes, checks the order and the limits, and prints the times.
+// Usage: scale STEPS
+#include <chrono>
+#include <functional>
+#include <queue>
+#include <random>
+
+#include "dispatcher.hpp"
+#include "expect.hpp"
+
+using namespace dispatch;
+
+static const Resources limits = {32, 64'000};
+static std::mt19937_64 rng(1);
+
+// A build on a simulated clock. A step's id is its index in `steps`.
+struct Simulation {
+  Dispatcher build{limits};
+  std::vector<Step> steps;
+  std::vector<bool> is_done;
+  std::size_t launched = 0, skipped = 0;
+  std::function<void(StepId)> after_success = [](StepId) {};
+  std::function<bool(StepId)> should_fail = [](StepId) { return false; };
+
+  Step &new_step(std::vector<StepId> needs = {}) {
+    Step &step = steps.emplace_back();
+    step.id = steps.size() - 1;
+    step.needs = std::move(needs);
+    step.resources = {1, 1 + rng() % 4000};
+    step.duration_ms = 1 + rng() % 10'000;
+    is_done.push_back(false);
+    return step;
+  }
+
+  Action::Kind run() {
+    using Ending = std::pair<std::uint64_t, StepId>;
+    std::priority_queue<Ending, std::vector<Ending>, std::greater<>> running;
+    std::uint64_t now = 0, processors = 0, memory = 0;
+    for (;;) {
+      Action action = build.next();
+      if (action.kind == Action::built || action.kind == Action::failed) return action.kind;
+
+      if (action.kind == Action::wait) {
+        EXPECT(!running.empty());
+        auto [time, id] = running.top();
+        running.pop();
+        now = time;
+        processors -= steps[id].resources.processors;
+        memory -= steps[id].resources.memory;
+        end(id);
+        continue;
+      }
+
+      const Step &step = steps[action.step];
+      for (StepId need : step.needs) EXPECT(is_done[need]);
+      if (action.kind == Action::skip) {
+        skipped++;
+        is_done[step.id] = true;
+      } else {
+        launched++;
+        processors += step.resources.processors;
+        memory += step.resources.memory;
+        EXPECT(processors <= limits.processors && memory <= limits.memory);
+        running.push({now + step.duration_ms, step.id});
+      }
+    }
+  }
+
+  void end(StepId id) {
+    if (should_fail(id)) return build.report_failure(id);
+    steps[id].output_on_disk = {0, id};
+    steps[id].last_run = build.report_success(id, {0, id});
+    is_done[id] = true;
+    after_success(id);
+  }
+
+  void expect_all_run() { EXPECT(run() == Action::built && launched == steps.size()); }
+};
+
+static std::vector<StepId> ids_below(StepId end) {
+  std::vector<StepId> ids;
+  for (StepId id = 0; id < end; id++) ids.push_back(id);
+  return ids;
+}
+
+static void layers_and_rebuild(StepId count) {
+  Simulation first, second;
+  for (StepId id = 0; id < count; id++) {
+    first.new_step(id ? std::vector<StepId>{rng() % id, rng() % id, rng() % id} : std::vector<StepId>{});
+  }
+  first.build.add(first.steps);
+  first.expect_all_run();
+
+  second.steps = std::move(first.steps);
+  second.is_done.assign(count, false);
+  second.steps[0].sources = {1, 1};
+  second.build.add(second.steps);
+  EXPECT(second.run() == Action::built && second.launched == 1 && second.skipped == count - 1);
+}
+
+// All are ready at once, and the best are too large for what's free, in one way or the other.
+static void crowded(StepId count) {
+  Simulation sim;
+  for (StepId id = 0; id < count; id++) {
+    sim.new_step().resources = id % 2 ? Resources{1, 40'000} : Resources{std::uint32_t(17 + id % 16), 1};
+  }
+  sim.new_step(ids_below(count));
+  sim.build.add(sim.steps);
+  sim.expect_all_run();
+}
+
+static void one_chain_added_a_step_at_a_time(StepId count) {
+  Simulation sim;
+  sim.build.add({sim.new_step()});
+  for (StepId id = 1; id < count; id++) sim.build.add({sim.new_step({id - 1})});
+  sim.expect_all_run();
+}
+
+// Each scan finds a step that needs a tool that's still to be built, and that the package needs.
+static void discoveries(StepId count) {
+  Simulation sim;
+  const StepId scans = count / 2, tool = scans + 1, package = scans;
+  for (StepId id = 0; id < scans; id++) sim.new_step();
+  sim.new_step(ids_below(scans));
+  sim.new_step(ids_below(scans));
+  sim.after_success = [&](StepId id) {
+    if (id >= scans) return;
+    const Step &found = sim.new_step({tool});
+    sim.build.add({found});
+    sim.build.add_need(package, found.id);
+    sim.steps[package].needs.push_back(found.id);
+  };
+  sim.build.add(sim.steps);
+  sim.expect_all_run();
+}
+
+// Each failure blocks a step that also needs a tool, whose chain gets shorter while it waits for room.
+static void failures(StepId count) {
+  Simulation sim;
+  const StepId sources = count / 2, tool = sources;
+  for (StepId id = 0; id < sources; id++) sim.new_step().duration_ms += 1;
+  Step &large = sim.new_step();
+  large.resources = limits;
+  large.duration_ms = 0;
+  for (StepId id = 0; id < sources; id++) sim.new_step({id, tool});
+  sim.should_fail = [&](StepId id) { return id < sources; };
+  sim.build.add(sim.steps);
+  EXPECT(sim.run() == Action::failed && sim.launched == sources + 1);
+}
+
+// The same, with no history to tell the steps apart, so that every blocked chain was the longest.
+static void tied_failures(StepId count) {
+  Simulation sim;
+  const StepId sources = count / 2, tool = sources;
+  for (StepId id = 0; id <= sources; id++) sim.new_step().duration_ms = 1;
+  sim.steps[tool].resources = limits;
+  for (StepId id = 0; id < sources; id++) sim.new_step({id, tool}).duration_ms = 1;
+  sim.should_fail = [&](StepId id) { return id < sources; };
+  sim.build.add(sim.steps);
+  EXPECT(sim.run() == Action::failed && sim.launched == sources + 1);
+}
+
+int main(int argc, char **argv) {
+  EXPECT(argc == 2);
+  const std::pair<const char *, void (*)(StepId)> shapes[] = {
+      {"layers, built and rebuilt", layers_and_rebuild},
+      {"crowded", crowded},
+      {"one chain", one_chain_added_a_step_at_a_time},
+      {"discoveries", discoveries},
+      {"failures", failures},
+      {"tied failures", tied_failures},
+  };
+  for (auto [name, shape] : shapes) {
+    auto start = std::chrono::steady_clock::now();
+    shape(std::stoull(argv[1]));
+    std::printf("%-26s %.2f s\n", name, std::chrono::duration<double>(std::chrono::steady_clock::now() - start).count());
+    std::fflush(stdout);
+  }
+}
