@@ -21,3 +21,6 @@ compile cpp/tests/interface.cpp interface -fsanitize=address,undefined -fno-sani
 
 compile cpp/tests/scale.cpp scale -O2
 "$work/scale" 100000
+
+compile examples/asset_build.cpp asset_build -O1
+sh examples/asset_build_test.sh "$work/asset_build"

@@ -1,0 +1,2 @@
+# The last fight.
+dragon: 900 health, breathes fire

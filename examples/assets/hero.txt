@@ -1,0 +1,2 @@
+# The player.
+hero: 100 health, carries a sword

@@ -1,0 +1,4 @@
+# The assets that go in the pack.
+hero
+castle
+dragon
