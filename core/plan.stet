@@ -25,6 +25,29 @@ pub type Plan {
   pub readonly done_count: Size = 0,
   positions: Map<StepId, Position> = Map(),
 }
+  // **Limits.** What's free is never negative, so the running steps never take more than the
+  // limits.
+  claim @nodes.sum(node => node.held().processors) + @free.processors == @limits.processors
+  claim @nodes.sum(node => node.held().memory) + @free.memory == @limits.memory
+  // **Order.** A step that has started has had all its needs met.
+  claim every node in @nodes { needs_are_counted(node, @nodes) }
+  claim every node in @nodes {
+    if node.state.has_started() { node.needs_met == node.needs.size }
+  }
+  claim @running_count == @nodes.count(node => node.state is :running)
+  claim @done_count == @nodes.count(node => node.state.is_done())
+  claim @dependents.size == @nodes.size
+  claim every id, at in @positions { at < @nodes.size and @nodes[at].step.id == id }
+
+pub spec fn Node.held(self) -> Resources {
+  if @state is :running { @step.resources } else { Resources { processors: 0, memory: 0 } }
+}
+
+spec fn needs_are_counted(node: Node, nodes: [Node]) -> Bool {
+  node.needs_met <= node.needs.size
+    and every need in node.needs { need < nodes.size }
+    and every i in 0..node.needs_met { nodes[node.needs[i]].state.is_done() }
+}
 
 pub fn Plan.new(limits: Resources) -> Plan { Plan { limits, free: limits } }
 
@@ -35,28 +58,48 @@ pub fn Plan.find(self, id: StepId) -> Position fails Problem {
 // Adds all of the steps, or none. They may need each other, and steps that were added before.
 // Returns their positions, with each after all that it needs.
 pub fn Plan.add(edit self, steps: [Step]) -> List<Position> fails Problem {
+  claim if fails { identical(self, old self) }
+
+  first = @nodes.size
   nodes = @nodes_for(steps)
-  order = needs_first(nodes, @nodes.size)
+  order = needs_first(nodes, first)
 
-  @dependents.grow_by(nodes.size, [])
-  for node in take nodes {
-    at = @nodes.size
-    for need in node.needs { @dependents[need].push(at) }
-    @positions[node.step.id] = at
-    @nodes.push(node)
-  }
-
+  @append(nodes)
   for at in order {
-    if @nodes[at].needs.any(need => @nodes[need].state.is_lost()) { @nodes[at].state = :blocked }
+    if @nodes[at].needs.any(need => @nodes[need].state.is_lost()) { _ = @give_up(at) }
   }
 
   order
 }
 
+fn Plan.append(edit self, take nodes: List<Node>) {
+  proved require every node in nodes { is_fresh(node, @nodes.size + nodes.size) }
+
+  first = @nodes.size
+  @dependents.grow_by(nodes.size, [])
+  for offset, node in nodes {
+    for need in node.needs { @dependents[need].push(first + offset) }
+    @positions[node.step.id] = first + offset
+  }
+
+  @nodes.append(nodes)
+}
+
+spec fn is_fresh(node: Node, count: Int) -> Bool {
+  node.state is :pending and node.needs_met == 0 and every need in node.needs { need < count }
+}
+
 // Checks each new step, and finds the positions of its needs.
 fn Plan.nodes_for(self, steps: [Step]) -> List<Node> fails Problem {
+  claim if succeeds { result.size == steps.size }
+  claim if succeeds {
+    every node in result { is_fresh(node, @nodes.size + steps.size) }
+  }
+
   var added = Map<StepId, Position>()
   for offset, step in steps {
+    invariant every _, at in added { at < @nodes.size + offset }
+
     if @positions.has(step.id) or added.has(step.id) { fail :duplicate_step(step.id) }
     if not step.resources.fits_in(@limits) { fail :exceeds_limits(step.id) }
     added[step.id] = @nodes.size + offset
@@ -89,7 +132,7 @@ pub fn Plan.find_unstarted(self, id: StepId) -> Position fails Problem {
 
 // Makes a step need another. The caller has to see that this closes no cycle.
 pub fn Plan.add_need(edit self, at: Position, need: Position) {
-  require not @nodes[at].state.has_started()
+  require not @nodes[at].state.has_started(), need < @nodes.size
 
   @nodes[at].needs.push(need)
   @dependents[need].push(at)
@@ -163,12 +206,18 @@ pub fn Plan.finish(edit self, at: Position, outcome: State) {
 pub fn Plan.block(edit self, doomed: [Position]) -> List<Position> {
   var blocked = List<Position>(), unvisited = copy doomed
   while unvisited.pop() is some(at) {
-    if @nodes[at].state is :pending {
-      @nodes[at].state = :blocked
+    if @give_up(at) {
       blocked.push(at)
       unvisited.extend(@dependents[at])
     }
   }
 
   blocked
+}
+
+// Blocks a step if it's pending, and returns whether it was.
+fn Plan.give_up(edit self, at: Position) -> Bool {
+  if @nodes[at].state is not :pending { return false }
+  @nodes[at].state = :blocked
+  true
 }
