@@ -1,6 +1,6 @@
 // The ready steps, from which the best one that fits is chosen.
 
-import ./ranking { Entry, Ranking }
+import ./ranking { Entry, Ranking, is_no_worse }
 import ./step { Resources }
 
 pub type Queue {
@@ -9,6 +9,23 @@ pub type Queue {
   // ranking by memory. One ranking couldn't skip a mix of steps that are too large in either way.
   by_processors: Map<u32, Ranking> = Map(),
 }
+  // The rankings hold just what the slots do.
+  claim every at, slot in @slots {
+    if slot is some(entry) {
+      entry.position == at
+        and @by_processors.get(entry.resources.processors) is some(ranking)
+        and ranking.has(entry)
+    }
+  }
+  claim every processors, ranking in @by_processors {
+    every e: Entry {
+      if ranking.has(e) {
+        e.resources.processors == processors
+          and e.position < @slots.size
+          and @slots[e.position] == e
+      }
+    }
+  }
 
 pub fn Queue.new() -> Queue { Queue {} }
 
@@ -17,6 +34,8 @@ pub fn Queue.grow_by(edit self, count: Size) { @slots.grow_by(count, none) }
 
 // Adds a step, or replaces its entry.
 pub fn Queue.put(edit self, entry: Entry) {
+  claim @slots == (old @slots).with_item_at(entry.position, entry)
+
   @remove(entry.position)
   @slots[entry.position] = entry
   @by_processors.get_or_insert(entry.resources.processors, Ranking.new()).insert(entry)
@@ -24,6 +43,8 @@ pub fn Queue.put(edit self, entry: Entry) {
 
 // Removes a step, if it's here.
 pub fn Queue.remove(edit self, position: Size) {
+  claim @slots == (old @slots).with_item_at(position, none)
+
   entry = @slots[position].take() else return
   processors = entry.resources.processors
   edit ranking = @by_processors.get(processors) else panic("every entry is in a ranking")
@@ -33,8 +54,26 @@ pub fn Queue.remove(edit self, position: Size) {
 
 // Returns the entry of highest rank among those that fit.
 pub fn Queue.best_within(self, room: Resources) -> Entry? {
+  claim if result is some(best) {
+    @slots[best.position] == best and best.resources.fits_in(room)
+  }
+
+  claim every slot in @slots {
+    if slot is some(entry) and entry.resources.fits_in(room) { is_no_worse(result, entry) }
+  }
+
   var best: Entry? = none
   for processors, ranking in @by_processors {
+    invariant if best is some(chosen) {
+      @slots[chosen.position] == chosen and chosen.resources.fits_in(room)
+    }
+
+    invariant every slot in @slots {
+      if slot is some(entry) and entry.resources.fits_in(room) {
+        _rest.has(entry.resources.processors) or is_no_worse(best, entry)
+      }
+    }
+
     if processors > room.processors { continue }
     found = ranking.first_within(room.memory) else continue
     if best is some(rival) and rival.outranks(found) { continue }

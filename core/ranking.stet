@@ -14,24 +14,65 @@ pub fn Entry.outranks(self, other: Entry) -> Bool {
   @priority > other.priority or (@priority == other.priority and @position < other.position)
 }
 
+pub spec fn is_no_worse(choice: Entry?, other: Entry) -> Bool {
+  choice is some(chosen) and not other.outranks(chosen)
+}
+
 pub type Ranking { root: Tree = :empty }
+  claim is_sound(@root)
 
 type Tree = empty | branch(Branch)
 type Branch { entry: Entry, least_memory: u64, ahead: Tree, behind: Tree }
 
-pub fn Ranking.new() -> Ranking { Ranking {} }
+pub spec fn Ranking.has(self, entry: Entry) -> Bool { holds(@root, entry) }
 
-pub fn Ranking.is_empty(self) -> Bool { @root is :empty }
+pub fn Ranking.new() -> Ranking {
+  claim every e: Entry { not result.has(e) }
 
-// No entry that's here already may have the same position.
-pub fn Ranking.insert(edit self, entry: Entry) { insert(edit @root, entry) }
+  Ranking {}
+}
 
-pub fn Ranking.remove(edit self, entry: Entry) { remove(edit @root, entry) }
+pub fn Ranking.is_empty(self) -> Bool {
+  claim if result {
+    every e: Entry { not @has(e) }
+  }
+
+  @root is :empty
+}
+
+pub fn Ranking.insert(edit self, entry: Entry) {
+  proved require every e: Entry {
+    if @has(e) { e.position != entry.position }
+  }
+
+  claim every e: Entry { @has(e) == (e == entry or (old self).has(e)) }
+
+  insert(edit @root, entry)
+}
+
+pub fn Ranking.remove(edit self, entry: Entry) {
+  claim every e: Entry { @has(e) == (e != entry and (old self).has(e)) }
+
+  remove(edit @root, entry)
+}
 
 // Returns the entry of highest rank that takes no more than `memory`.
-pub fn Ranking.first_within(self, memory: u64) -> Entry? { first_within(@root, memory) }
+pub fn Ranking.first_within(self, memory: u64) -> Entry? {
+  claim if result is some(first) { @has(first) and first.resources.memory <= memory }
+  claim every e: Entry {
+    if @has(e) and e.resources.memory <= memory { is_no_worse(result, e) }
+  }
+
+  first_within(@root, memory)
+}
 
 fn first_within(tree: Tree, memory: u64) -> Entry? {
+  proved require is_sound(tree)
+  claim if result is some(first) { holds(tree, first) and first.resources.memory <= memory }
+  claim every e: Entry {
+    if holds(tree, e) and e.resources.memory <= memory { is_no_worse(result, e) }
+  }
+
   :branch(branch) = tree else return none
   if branch.least_memory > memory { return none }
   if first_within(branch.ahead, memory) is some(found) { return found }
@@ -40,6 +81,14 @@ fn first_within(tree: Tree, memory: u64) -> Entry? {
 }
 
 fn insert(edit tree: Tree, entry: Entry) {
+  proved require is_sound(tree)
+  proved require every e: Entry {
+    if holds(tree, e) { e.position != entry.position }
+  }
+
+  claim is_sound(tree)
+  claim every e: Entry { holds(tree, e) == (e == entry or holds(old tree, e)) }
+
   if edit tree is :branch(branch) and weight(branch.entry) > weight(entry) {
     if entry.outranks(branch.entry) {
       insert(edit branch.ahead, entry)
@@ -56,6 +105,10 @@ fn insert(edit tree: Tree, entry: Entry) {
 }
 
 fn remove(edit tree: Tree, entry: Entry) {
+  proved require is_sound(tree)
+  claim is_sound(tree)
+  claim every e: Entry { holds(tree, e) == (e != entry and holds(old tree, e)) }
+
   :branch(branch) = edit tree else return
   if branch.entry == entry {
     tree = merge(replace(edit branch.ahead, :empty), replace(edit branch.behind, :empty))
@@ -73,6 +126,16 @@ fn remove(edit tree: Tree, entry: Entry) {
 
 // Returns the entries that outrank `pivot`, and the rest.
 fn split(take tree: Tree, pivot: Entry) -> (Tree, Tree) {
+  proved require is_sound(tree)
+  claim is_sound(result.0) and is_sound(result.1)
+  claim every e: Entry {
+    holds(result.0, e) == (holds(old tree, e) and e.outranks(pivot))
+  }
+
+  claim every e: Entry {
+    holds(result.1, e) == (holds(old tree, e) and not e.outranks(pivot))
+  }
+
   :branch(branch) = take tree else return (:empty, :empty)
   Branch { entry, ahead, behind, .. } = take branch
   if entry.outranks(pivot) {
@@ -84,8 +147,19 @@ fn split(take tree: Tree, pivot: Entry) -> (Tree, Tree) {
   }
 }
 
-// Every entry of `first` has to outrank every entry of `second`.
 fn merge(take first: Tree, take second: Tree) -> Tree {
+  proved require is_sound(first) and is_sound(second)
+  proved require every a: Entry {
+    every b: Entry {
+      if holds(first, a) and holds(second, b) { a.outranks(b) }
+    }
+  }
+
+  claim is_sound(result)
+  claim every e: Entry {
+    holds(result, e) == (holds(old first, e) or holds(old second, e))
+  }
+
   match take (first, second) {
     (:empty, other) | (other, :empty) => other
     (:branch(a), :branch(b)) => if weight(a.entry) > weight(b.entry) {
@@ -97,6 +171,12 @@ fn merge(take first: Tree, take second: Tree) -> Tree {
 }
 
 fn join(take ahead: Tree, entry: Entry, take behind: Tree) -> Tree {
+  proved require is_sound(ahead) and is_sound(behind) and is_between(ahead, entry, behind)
+  claim is_sound(result)
+  claim every e: Entry {
+    holds(result, e) == (e == entry or holds(old ahead, e) or holds(old behind, e))
+  }
+
   :branch(Branch { entry, least_memory: least_memory(ahead, entry, behind), ahead, behind })
 }
 
@@ -108,3 +188,28 @@ fn least_memory(ahead: Tree, entry: Entry, behind: Tree) -> u64 {
 }
 
 fn weight(entry: Entry) -> u64 { splitmix.mix(u64(entry.position)) }
+
+spec fn holds(tree: Tree, entry: Entry) -> Bool {
+  :branch(branch) = tree else return false
+  entry == branch.entry or holds(branch.ahead, entry) or holds(branch.behind, entry)
+}
+
+// The entries are in order, and no `least_memory` is too high.
+spec fn is_sound(tree: Tree) -> Bool {
+  :branch(branch) = tree else return true
+  is_sound(branch.ahead)
+    and is_sound(branch.behind)
+    and is_between(branch.ahead, branch.entry, branch.behind)
+    and every e: Entry {
+      if holds(tree, e) { branch.least_memory <= e.resources.memory }
+    }
+}
+
+spec fn is_between(ahead: Tree, entry: Entry, behind: Tree) -> Bool {
+  every e: Entry {
+    if holds(ahead, e) { e.outranks(entry) }
+  }
+    and every e: Entry {
+      if holds(behind, e) { entry.outranks(e) }
+    }
+}
