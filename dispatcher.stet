@@ -3,9 +3,10 @@
 
 import ./core/chains { Chains }
 import ./core/depths { Depths }
-import ./core/plan { Plan, Position }
+import ./core/plan { Node, Plan, Position }
 import ./core/queue { Queue }
 import ./core/ranking { Entry }
+import ./core/rules
 import ./core/step { Fingerprint, Problem, Receipt, Resources, State, Step, StepId }
 
 // What the caller should do now.
@@ -24,6 +25,22 @@ pub type Dispatcher {
   queue: Queue = Queue.new(),
   unsettled: List<Position> = [],  // Steps whose entries in the queue may be out of date.
 }
+  claim @queue.slots.size == @plan.nodes.size and @chains.lengths.size == @plan.nodes.size
+  claim every at, node in @plan.nodes {
+    @unsettled.has(at) or is_settled(node, @plan.nodes, @chains.lengths[at], @queue.slots[at])
+  }
+
+// The queue has an entry for the step just if it's ready, and that entry is right.
+spec fn is_settled(node: Node, nodes: [Node], chain: Int, slot: Entry?) -> Bool {
+  if not rules.is_ready(node, nodes) { return slot is none }
+  entry = slot else return false
+  node.is_ready()
+    and if rules.is_unchanged(node, nodes) {
+      entry.resources == Resources { processors: 0, memory: 0 }
+    } else {
+      entry.resources == node.step.resources and entry.priority == chain
+    }
+}
 
 // Begins a build that has no steps yet. Its running steps will never take more than `limits`.
 export fn Dispatcher.new(limits: Resources) -> Dispatcher { Dispatcher { plan: Plan.new(limits) } }
@@ -31,11 +48,20 @@ export fn Dispatcher.new(limits: Resources) -> Dispatcher { Dispatcher { plan: P
 // Adds all of the steps, or none. They may need each other in any order, and any step that was
 // added before. This can be called at any point in the build, even after it was over.
 export fn Dispatcher.add(edit self, steps: [Step]) fails Problem {
+  spec before = @plan.nodes
+  first = @plan.nodes.size
   added = @plan.add(steps)
   @depths.add(@plan, added)
   @chains.add(@plan, added)
   @queue.grow_by(added.size)
-  @unsettled.extend(added)
+  @unsettled.append(List.filled_by(added.size, offset => first + offset))
+  prove every at in first..@plan.nodes.size { @unsettled[old @unsettled.size + at - first] == at }
+  prove every at in first..@plan.nodes.size { @unsettled.has(at) }
+  prove every at, node in before {
+    @unsettled.has(at) or is_settled(node, @plan.nodes, @chains.lengths[at], @queue.slots[at])
+  } by {
+    only_needs_matter(node, before, @plan.nodes)
+  }
 }
 
 // Makes a step that hasn't started wait for another, and read its output.
@@ -66,14 +92,12 @@ export fn Dispatcher.next(edit self) -> Action {
   if @queue.best_within(@plan.free) is some(best) {
     at = best.position
     id = @plan.nodes[at].step.id
-    @queue.remove(at)
     if @plan.current_output(at) is some(output) {
-      @plan.skip(at, output)
-      @unsettled.extend(@plan.dependents[at])
+      @skip(at, output)
       return :skip(id)
     }
 
-    @plan.start(at)
+    @launch(at)
     return :launch(id)
   }
 
@@ -81,21 +105,42 @@ export fn Dispatcher.next(edit self) -> Action {
   if @plan.done_count == @plan.nodes.size { :built } else { :failed }
 }
 
+fn Dispatcher.skip(edit self, at: Position, output: Fingerprint) {
+  @queue.remove(at)
+  @plan.skip(at, output)
+  @unsettled.extend(@plan.dependents[at])
+}
+
+fn Dispatcher.launch(edit self, at: Position) {
+  @queue.remove(at)
+  @plan.start(at)
+}
+
 // Brings the queue up to date with all that has been added and reported.
 fn Dispatcher.settle(edit self) {
+  claim @unsettled.is_empty()
+
   @unsettled.append(@chains.refresh(@plan, @depths))
-  while @unsettled.pop() is some(at) {
-    @plan.catch_up(at)
-    if @plan.nodes[at].is_ready() {
-      @queue.put(entry_for(@plan, at, @chains.lengths[at]))
-    } else {
-      @queue.remove(at)
-    }
+  while not @unsettled.is_empty() { @settle_one() }
+}
+
+fn Dispatcher.settle_one(edit self) {
+  at = @unsettled.pop() else return
+  @plan.catch_up(at)
+  if @plan.nodes[at].is_ready() {
+    @queue.put(entry_for(@plan, at, @chains.lengths[at]))
+  } else {
+    @queue.remove(at)
   }
 }
 
 // A skip takes no room. It goes ahead of every launch, since it may make a better step ready.
 fn entry_for(plan: Plan, at: Position, chain: Int) -> Entry {
+  claim result.position == at
+  claim if rules.is_ready(plan.nodes[at], plan.nodes) and plan.nodes[at].is_ready() {
+    is_settled(plan.nodes[at], plan.nodes, chain, result)
+  }
+
   if plan.current_output(at) is none {
     return Entry { position: at, priority: chain, resources: plan.nodes[at].step.resources }
   }
@@ -128,9 +173,23 @@ export fn Dispatcher.report_failure(edit self, id: StepId) fails Problem {
 fn Dispatcher.block(edit self, doomed: [Position]) {
   blocked = @plan.block(doomed)
   @chains.remove(@plan, blocked)
+  @unsettled.extend(blocked)
 }
 
 // Returns how far a step has got.
 export fn Dispatcher.state(self, id: StepId) -> State fails Problem {
   @plan.nodes[@plan.find(id)].state
+}
+
+// A step's readiness and its inputs depend only on its needs' ids and outputs.
+proof fn only_needs_matter(node: Node, before: [Node], after: [Node]) {
+  require every need in node.needs {
+    need < before.size
+      and need < after.size
+      and before[need].step.id == after[need].step.id
+      and before[need].state.output() == after[need].state.output()
+  }
+
+  claim rules.is_ready(node, before) == rules.is_ready(node, after)
+  claim rules.is_unchanged(node, before) == rules.is_unchanged(node, after)
 }

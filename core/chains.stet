@@ -21,6 +21,10 @@ pub fn Chains.new() -> Chains { Chains {} }
 
 // Measures the steps that were just added. `added` has each after all that it needs.
 pub fn Chains.add(edit self, plan: Plan, added: [Position]) {
+  proved require every at in added { at >= @lengths.size }
+  claim @lengths.size == old @lengths.size + added.size
+  claim (old @lengths).is_prefix_of(@lengths)
+
   first = @lengths.size
   @lengths.grow_by(added.size, 0)
   @ties.grow_by(added.size, 0)
@@ -40,6 +44,9 @@ pub fn Chains.add_need(edit self, plan: Plan, at: Position, need: Position) {
 
 // Takes steps that were just blocked out of the chains that led to them.
 pub fn Chains.remove(edit self, plan: Plan, blocked: [Position]) {
+  claim @lengths.size == old @lengths.size
+  claim every at, length in @lengths { blocked.has(at) or length == (old @lengths)[at] }
+
   for at in blocked {
     was = replace(edit @lengths[at], 0)
     for need in plan.nodes[at].needs { _ = @note_change(plan, need, was, 0) }
@@ -48,6 +55,9 @@ pub fn Chains.remove(edit self, plan: Plan, blocked: [Position]) {
 
 // Brings every length up to date, and returns the steps whose lengths changed.
 pub fn Chains.refresh(edit self, plan: Plan, depths: Depths) -> List<Position> {
+  claim @lengths.size == old @lengths.size
+  claim every at, length in @lengths { result.has(at) or length == (old @lengths)[at] }
+
   var changed = List<Position>()
   if @stale.is_empty() { return changed }
 

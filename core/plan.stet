@@ -2,6 +2,7 @@
 // may happen, and leaves the choice of what does happen to the dispatcher.
 
 import graph
+import ./rules
 import ./step { Fingerprint, Input, Problem, Resources, State, Step, StepId }
 
 // Inside the library a step goes by its position, which counts up in the order of adding.
@@ -27,8 +28,8 @@ pub type Plan {
 }
   // **Limits.** What's free is never negative, so the running steps never take more than the
   // limits.
-  claim @nodes.sum(node => node.held().processors) + @free.processors == @limits.processors
-  claim @nodes.sum(node => node.held().memory) + @free.memory == @limits.memory
+  claim rules.processors_in_use(@nodes) + @free.processors == @limits.processors
+  claim rules.memory_in_use(@nodes) + @free.memory == @limits.memory
   // **Order.** A step that has started has had all its needs met.
   claim every node in @nodes { needs_are_counted(node, @nodes) }
   claim every node in @nodes {
@@ -37,11 +38,10 @@ pub type Plan {
   claim @running_count == @nodes.count(node => node.state is :running)
   claim @done_count == @nodes.count(node => node.state.is_done())
   claim @dependents.size == @nodes.size
+  claim every at, node in @nodes {
+    every need in node.needs { @dependents[need].has(at) }
+  }
   claim every id, at in @positions { at < @nodes.size and @nodes[at].step.id == id }
-
-pub spec fn Node.held(self) -> Resources {
-  if @state is :running { @step.resources } else { Resources { processors: 0, memory: 0 } }
-}
 
 spec fn needs_are_counted(node: Node, nodes: [Node]) -> Bool {
   node.needs_met <= node.needs.size
@@ -59,6 +59,13 @@ pub fn Plan.find(self, id: StepId) -> Position fails Problem {
 // Returns their positions, with each after all that it needs.
 pub fn Plan.add(edit self, steps: [Step]) -> List<Position> fails Problem {
   claim if fails { identical(self, old self) }
+  claim if succeeds {
+    @nodes.size == old @nodes.size + steps.size and (old @nodes).is_prefix_of(@nodes)
+  }
+
+  claim if succeeds {
+    result.size == steps.size and every at in result { at >= old @nodes.size }
+  }
 
   first = @nodes.size
   nodes = @nodes_for(steps)
@@ -111,6 +118,10 @@ fn Plan.nodes_for(self, steps: [Step]) -> List<Node> fails Problem {
 // Returns the positions of new nodes, which start at `first`, with each after all that it needs.
 // No older step needs a new one, so a cycle can only be among the new ones.
 fn needs_first(nodes: [Node], first: Position) -> List<Position> fails Problem {
+  claim if succeeds {
+    result.size == nodes.size and every at in result { at >= first }
+  }
+
   among_new = graph.Graph.of(nodes, (edit edges, node) => {
     for need in node.needs {
       if need >= first { edges.add(need - first) }
@@ -140,6 +151,10 @@ pub fn Plan.add_need(edit self, at: Position, need: Position) {
 
 // Takes note of the needs that have finished since this was last called for the step.
 pub fn Plan.catch_up(edit self, at: Position) {
+  claim @nodes[at].is_ready() == rules.is_ready(@nodes[at], @nodes)
+  claim @nodes
+    == (old @nodes).with_item_at(at, Node { ..(old @nodes)[at], needs_met: @nodes[at].needs_met })
+
   var met = @nodes[at].needs_met
   while @nodes[at].needs.get(met) is some(need) and @nodes[need].state.is_done() { met += 1 }
   @nodes[at].needs_met = met
@@ -158,6 +173,12 @@ pub fn Plan.inputs(self, at: Position) -> List<Input> {
 
 // Returns a ready step's output if running it again would change nothing.
 pub fn Plan.current_output(self, at: Position) -> Fingerprint? {
+  claim if rules.is_ready(@nodes[at], @nodes) {
+    (result is not none) == rules.is_unchanged(@nodes[at], @nodes)
+  }
+
+  claim if result is some(output) { @nodes[at].step.output_on_disk == output }
+
   step = @nodes[at].step
   last = try step.last_run
   if step.sources != last.sources or step.output_on_disk != last.output { return none }
@@ -204,6 +225,13 @@ pub fn Plan.finish(edit self, at: Position, outcome: State) {
 
 // Gives up these steps and all that need them, directly or not. Returns those that were pending.
 pub fn Plan.block(edit self, doomed: [Position]) -> List<Position> {
+  claim @nodes.size == old @nodes.size
+  claim every at, node in @nodes {
+    spec was = (old @nodes)[at]
+    node == was
+      or (result.has(at) and was.state is :pending and node == Node { ..was, state: :blocked })
+  }
+
   var blocked = List<Position>(), unvisited = copy doomed
   while unvisited.pop() is some(at) {
     if @give_up(at) {

@@ -1,0 +1,46 @@
+// The spec's words, for claims to use. They're written apart from the code that they judge.
+
+import ./plan { Node }
+import ./step { Input, Resources, State }
+
+pub spec fn is_done(state: State) -> Bool { state is :succeeded(_) | :skipped(_) }
+
+// The step is pending, and everything it needs has succeeded or been found current.
+pub spec fn is_ready(node: Node, nodes: [Node]) -> Bool {
+  node.state is :pending
+    and every need in node.needs { need < nodes.size and is_done(nodes[need].state) }
+}
+
+// The step would read just what its last successful run did, and that run's output is still there.
+pub spec fn is_unchanged(node: Node, nodes: [Node]) -> Bool {
+  last = node.step.last_run else return false
+  node.step.sources == last.sources
+    and node.step.output_on_disk == last.output
+    and every need in node.needs {
+      any input in last.inputs { supplies(nodes, need, input) }
+    }
+    and every input in last.inputs {
+      any need in node.needs { supplies(nodes, need, input) }
+    }
+}
+
+pub spec fn supplies(nodes: [Node], need: Size, input: Input) -> Bool {
+  need < nodes.size
+    and nodes[need].step.id == input.step
+    and (nodes[need].state == :succeeded(input.output)
+      or nodes[need].state == :skipped(input.output))
+}
+
+pub spec fn processors_in_use(nodes: [Node]) -> Int {
+  nodes.sum(node => if node.state is :running { Int(node.step.resources.processors) } else { 0 })
+}
+
+pub spec fn memory_in_use(nodes: [Node]) -> Int {
+  nodes.sum(node => if node.state is :running { node.step.resources.memory } else { 0 })
+}
+
+// The step could run beside those that are running.
+pub spec fn fits(node: Node, nodes: [Node], limits: Resources) -> Bool {
+  processors_in_use(nodes) + node.step.resources.processors <= limits.processors
+    and memory_in_use(nodes) + node.step.resources.memory <= limits.memory
+}
