@@ -25,6 +25,10 @@ pub type Dispatcher {
   queue: Queue = Queue.new(),
   unsettled: List<Position> = [],  // Steps whose entries in the queue may be out of date.
 }
+  // Plan has the claims about the limits and the order. These are about what any call may change.
+  claim every method { @plan.limits == old @plan.limits }
+  claim every method { rules.only_advances(old @plan.nodes, @plan.nodes) }
+  // The queue is up to date, apart from the unsettled steps.
   claim @queue.slots.size == @plan.nodes.size and @chains.lengths.size == @plan.nodes.size
   claim every at, node in @plan.nodes {
     @unsettled.has(at) or is_settled(node, @plan.nodes, @chains.lengths[at], @queue.slots[at])
@@ -43,11 +47,24 @@ spec fn is_settled(node: Node, nodes: [Node], chain: Int, slot: Entry?) -> Bool 
 }
 
 // Begins a build that has no steps yet. Its running steps will never take more than `limits`.
-export fn Dispatcher.new(limits: Resources) -> Dispatcher { Dispatcher { plan: Plan.new(limits) } }
+export fn Dispatcher.new(limits: Resources) -> Dispatcher {
+  claim result.plan.limits == limits and result.plan.nodes.is_empty()
+
+  Dispatcher { plan: Plan.new(limits) }
+}
 
 // Adds all of the steps, or none. They may need each other in any order, and any step that was
 // added before. This can be called at any point in the build, even after it was over.
 export fn Dispatcher.add(edit self, steps: [Step]) fails Problem {
+  claim if fails { identical(self, old self) }
+  claim if succeeds { @plan.nodes.size == old @plan.nodes.size + steps.size }
+  claim if succeeds {
+    every i, step in steps {
+      spec node = @plan.nodes[old @plan.nodes.size + i]
+      rules.stands_for(node, step, @plan.nodes) and node.state is :pending | :blocked
+    }
+  }
+
   spec before = @plan.nodes
   first = @plan.nodes.size
   added = @plan.add(steps)
@@ -70,6 +87,13 @@ export fn Dispatcher.add(edit self, steps: [Step]) fails Problem {
 // before you call `next` again, whether the step succeeded or was skipped. The steps that need it
 // can't have started by then.
 export fn Dispatcher.add_need(edit self, id: StepId, needed: StepId) fails Problem {
+  claim if fails { identical(self, old self) }
+  claim if succeeds {
+    @plan.position_of(id) is some(at)
+      and @plan.position_of(needed) is some(need)
+      and @plan.nodes[at].needs.has(need)
+  }
+
   at = @plan.find_unstarted(id)
   need = @plan.find(needed)
   if @depths.cycle_through(@plan, at, need) is some(cycle) {
@@ -88,6 +112,49 @@ export fn Dispatcher.add_need(edit self, id: StepId, needed: StepId) fails Probl
 // It skips any ready step that's current. Otherwise, of the ready steps that fit, it launches the
 // one that heads the longest remaining chain, and in a tie, the one that was added first.
 export fn Dispatcher.next(edit self) -> Action {
+  spec before = old @plan.nodes
+
+  // The step that's launched was ready, fits and isn't current, and no other such step is ahead of
+  // it.
+  claim if result is :launch(id) {
+    @plan.position_of(id) is some(at)
+      and may_launch(before[at], before, @plan.limits)
+      and @plan.nodes[at].state is :running
+      and rules.only_moves(before, @plan.nodes, id)
+      and every other, node in before {
+        if may_launch(node, before, @plan.limits) { not is_ahead(other, at, @chains.lengths) }
+      }
+  }
+
+  // The step that's skipped was ready and current.
+  claim if result is :skip(id) {
+    @plan.position_of(id) is some(at)
+      and rules.is_ready(before[at], before)
+      and rules.is_unchanged(before[at], before)
+      and @plan.nodes[at].state is :skipped(output)
+      and before[at].step.output_on_disk == output
+      and rules.only_moves(before, @plan.nodes, id)
+  }
+
+  // Otherwise there was nothing to launch or skip.
+  claim if result is :wait | :built | :failed {
+    rules.only_moves(before, @plan.nodes, none) and every node in before {
+      if rules.is_ready(node, before) {
+        not rules.is_unchanged(node, before) and not rules.fits(node, before, @plan.limits)
+      }
+    }
+  }
+
+  claim if result is :wait {
+    any node in before { node.state is :running }
+  }
+
+  claim if result is :built | :failed {
+    every node in before { node.state is not :running }
+  }
+
+  claim (result is :built) == every node in before { rules.is_done(node.state) }
+
   @settle()
   if @queue.best_within(@plan.free) is some(best) {
     at = best.position
@@ -105,13 +172,29 @@ export fn Dispatcher.next(edit self) -> Action {
   if @plan.done_count == @plan.nodes.size { :built } else { :failed }
 }
 
+spec fn may_launch(node: Node, nodes: [Node], limits: Resources) -> Bool {
+  rules.is_ready(node, nodes)
+    and rules.fits(node, nodes, limits)
+    and not rules.is_unchanged(node, nodes)
+}
+
+spec fn is_ahead(a: Int, b: Int, chains: [Int]) -> Bool {
+  0 <= a < chains.size
+    and 0 <= b < chains.size
+    and (chains[a] > chains[b] or (chains[a] == chains[b] and a < b))
+}
+
 fn Dispatcher.skip(edit self, at: Position, output: Fingerprint) {
+  proved require @plan.nodes[at].is_ready()
+
   @queue.remove(at)
   @plan.skip(at, output)
   @unsettled.extend(@plan.dependents[at])
 }
 
 fn Dispatcher.launch(edit self, at: Position) {
+  proved require @plan.nodes[at].is_ready(), @plan.nodes[at].step.resources.fits_in(@plan.free)
+
   @queue.remove(at)
   @plan.start(at)
 }
@@ -119,6 +202,7 @@ fn Dispatcher.launch(edit self, at: Position) {
 // Brings the queue up to date with all that has been added and reported.
 fn Dispatcher.settle(edit self) {
   claim @unsettled.is_empty()
+  claim rules.only_moves(old @plan.nodes, @plan.nodes, none)
 
   @unsettled.append(@chains.refresh(@plan, @depths))
   while not @unsettled.is_empty() { @settle_one() }
@@ -156,6 +240,20 @@ fn entry_for(plan: Plan, at: Position, chain: Int) -> Entry {
 // and pass it as the step's `last_run` in the next build.
 export fn Dispatcher.report_success(edit self, id: StepId, output: Fingerprint) -> Receipt
     fails Problem {
+  claim if fails { identical(self, old self) }
+  claim if succeeds {
+    rules.only_moves(old @plan.nodes, @plan.nodes, id)
+      and @plan.position_of(id) is some(at)
+      and @plan.nodes[at].state == :succeeded(output)
+  }
+
+  // The receipt describes this run, so handing it back with this output would skip the step.
+  claim if succeeds and @plan.position_of(id) is some(at) {
+    spec node = @plan.nodes[at]
+    spec step = Step { ..node.step, last_run: result, output_on_disk: output }
+    rules.is_unchanged(Node { ..node, step }, @plan.nodes)
+  }
+
   at = @plan.find_running(id)
   @plan.finish(at, :succeeded(output))
   @unsettled.extend(@plan.dependents[at])
@@ -165,6 +263,11 @@ export fn Dispatcher.report_success(edit self, id: StepId, output: Fingerprint) 
 // Reports that a running step has failed, or couldn't be launched. The steps that need it are
 // blocked, and the others go on.
 export fn Dispatcher.report_failure(edit self, id: StepId) fails Problem {
+  claim if fails { identical(self, old self) }
+  claim if succeeds {
+    @plan.position_of(id) is some(at) and @plan.nodes[at].state is :failed
+  }
+
   at = @plan.find_running(id)
   @plan.finish(at, :failed)
   @block(@plan.dependents[at])

@@ -42,6 +42,7 @@ pub type Plan {
     every need in node.needs { @dependents[need].has(at) }
   }
   claim every id, at in @positions { at < @nodes.size and @nodes[at].step.id == id }
+  claim every at, node in @nodes { @positions.get(node.step.id) == at }
 
 spec fn needs_are_counted(node: Node, nodes: [Node]) -> Bool {
   node.needs_met <= node.needs.size
@@ -50,6 +51,8 @@ spec fn needs_are_counted(node: Node, nodes: [Node]) -> Bool {
 }
 
 pub fn Plan.new(limits: Resources) -> Plan { Plan { limits, free: limits } }
+
+pub spec fn Plan.position_of(self, id: StepId) -> Position? { @positions.get(id) }
 
 pub fn Plan.find(self, id: StepId) -> Position fails Problem {
   @positions.get(id) else fail :unknown_step(id)
@@ -67,6 +70,13 @@ pub fn Plan.add(edit self, steps: [Step]) -> List<Position> fails Problem {
     result.size == steps.size and every at in result { at >= old @nodes.size }
   }
 
+  claim if succeeds {
+    every i, step in steps {
+      spec node = @nodes[old @nodes.size + i]
+      rules.stands_for(node, step, @nodes) and node.state is :pending | :blocked
+    }
+  }
+
   first = @nodes.size
   nodes = @nodes_for(steps)
   order = needs_first(nodes, first)
@@ -81,6 +91,8 @@ pub fn Plan.add(edit self, steps: [Step]) -> List<Position> fails Problem {
 
 fn Plan.append(edit self, take nodes: List<Node>) {
   proved require every node in nodes { is_fresh(node, @nodes.size + nodes.size) }
+  proved require has_new_ids(nodes.map(node => node.step), @positions)
+  claim @nodes == old @nodes + old nodes and @limits == old @limits
 
   first = @nodes.size
   @dependents.grow_by(nodes.size, [])
@@ -92,6 +104,12 @@ fn Plan.append(edit self, take nodes: List<Node>) {
   @nodes.append(nodes)
 }
 
+spec fn has_new_ids(steps: [Step], known: Map<StepId, Position>) -> Bool {
+  every i, step in steps {
+    not known.has(step.id) and every j in 0..i { steps[j].id != step.id }
+  }
+}
+
 spec fn is_fresh(node: Node, count: Int) -> Bool {
   node.state is :pending and node.needs_met == 0 and every need in node.needs { need < count }
 }
@@ -100,12 +118,22 @@ spec fn is_fresh(node: Node, count: Int) -> Bool {
 fn Plan.nodes_for(self, steps: [Step]) -> List<Node> fails Problem {
   claim if succeeds { result.size == steps.size }
   claim if succeeds {
+    every i, node in result { rules.stands_for(node, steps[i], @nodes + result) }
+  }
+
+  claim if succeeds {
+    result.map(node => node.step) == steps and has_new_ids(steps, @positions)
+  }
+
+  claim if succeeds {
     every node in result { is_fresh(node, @nodes.size + steps.size) }
   }
 
   var added = Map<StepId, Position>()
   for offset, step in steps {
-    invariant every _, at in added { at < @nodes.size + offset }
+    invariant every id, at in added {
+      @nodes.size <= at < @nodes.size + offset and steps[at - @nodes.size].id == id
+    }
 
     if @positions.has(step.id) or added.has(step.id) { fail :duplicate_step(step.id) }
     if not step.resources.fits_in(@limits) { fail :exceeds_limits(step.id) }
@@ -143,7 +171,7 @@ pub fn Plan.find_unstarted(self, id: StepId) -> Position fails Problem {
 
 // Makes a step need another. The caller has to see that this closes no cycle.
 pub fn Plan.add_need(edit self, at: Position, need: Position) {
-  require not @nodes[at].state.has_started(), need < @nodes.size
+  proved require not @nodes[at].state.has_started(), need < @nodes.size
 
   @nodes[at].needs.push(need)
   @dependents[need].push(at)
@@ -189,14 +217,14 @@ pub fn Plan.current_output(self, at: Position) -> Fingerprint? {
 }
 
 pub fn Plan.skip(edit self, at: Position, output: Fingerprint) {
-  require @nodes[at].is_ready()
+  proved require @nodes[at].is_ready()
 
   @done_count += 1
   @nodes[at].state = :skipped(output)
 }
 
 pub fn Plan.start(edit self, at: Position) {
-  require @nodes[at].is_ready(), @nodes[at].step.resources.fits_in(@free)
+  proved require @nodes[at].is_ready(), @nodes[at].step.resources.fits_in(@free)
 
   taken = @nodes[at].step.resources
   @free.processors -= taken.processors
@@ -213,7 +241,7 @@ pub fn Plan.find_running(self, id: StepId) -> Position fails Problem {
 
 // Ends a running step, and gives back what it took.
 pub fn Plan.finish(edit self, at: Position, outcome: State) {
-  require @nodes[at].state is :running, outcome is :succeeded(_) | :failed
+  proved require @nodes[at].state is :running, outcome is :succeeded(_) | :failed
 
   taken = @nodes[at].step.resources
   @free.processors += taken.processors

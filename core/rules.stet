@@ -1,7 +1,7 @@
 // The spec's words, for claims to use. They're written apart from the code that they judge.
 
 import ./plan { Node }
-import ./step { Input, Resources, State }
+import ./step { Input, Resources, State, Step, StepId }
 
 pub spec fn is_done(state: State) -> Bool { state is :succeeded(_) | :skipped(_) }
 
@@ -43,4 +43,36 @@ pub spec fn memory_in_use(nodes: [Node]) -> Int {
 pub spec fn fits(node: Node, nodes: [Node], limits: Resources) -> Bool {
   processors_in_use(nodes) + node.step.resources.processors <= limits.processors
     and memory_in_use(nodes) + node.step.resources.memory <= limits.memory
+}
+
+// A step keeps its description and its needs, and its state only moves forward. So it can't be
+// launched twice, and an output that another step has read never changes.
+pub spec fn only_advances(before: [Node], after: [Node]) -> Bool {
+  before.size <= after.size and every at, was in before {
+    after[at].step == was.step
+      and was.needs.is_prefix_of(after[at].needs)
+      and may_become(was.state, after[at].state)
+  }
+}
+
+spec fn may_become(was: State, now: State) -> Bool {
+  match was {
+    :pending => now is :pending | :running | :skipped(_) | :blocked
+    :running => now is :running | :succeeded(_) | :failed
+    :succeeded(_) | :skipped(_) | :failed | :blocked => now == was
+  }
+}
+
+// The steps are as they were, but for the state of the one with this id.
+pub spec fn only_moves(before: [Node], after: [Node], id: StepId?) -> Bool {
+  before.size == after.size and every at, was in before {
+    after[at].needs == was.needs and (was.step.id == id or after[at].state == was.state)
+  }
+}
+
+// The node is the step as the caller gave it, linked to the steps that it names.
+pub spec fn stands_for(node: Node, step: Step, nodes: [Node]) -> Bool {
+  node.step == step
+    and node.needs.size == step.needs.size
+    and every i, need in node.needs { need < nodes.size and nodes[need].step.id == step.needs[i] }
 }
