@@ -33,7 +33,7 @@ pub type Plan {
   // **Order.** A step that has started has had all its needs met.
   claim every node in @nodes { needs_are_counted(node, @nodes) }
   claim every node in @nodes {
-    if node.state.has_started() { node.needs_met == node.needs.size }
+    node.state is :pending | :blocked or node.needs_met == node.needs.size
   }
   claim @running_count == @nodes.count(node => node.state is :running)
   claim @done_count == @nodes.count(node => node.state.is_done())
@@ -47,7 +47,7 @@ pub type Plan {
 spec fn needs_are_counted(node: Node, nodes: [Node]) -> Bool {
   node.needs_met <= node.needs.size
     and every need in node.needs { need < nodes.size }
-    and every i in 0..node.needs_met { nodes[node.needs[i]].state.is_done() }
+    and every i in 0..node.needs_met { rules.is_done(nodes[node.needs[i]].state) }
 }
 
 pub fn Plan.new(limits: Resources) -> Plan { Plan { limits, free: limits } }
