@@ -1,6 +1,8 @@
 // Chooses which build step to launch next. The caller launches the processes and examines the
 // files, and this library only decides.
 
+part proofs/settled
+
 import ./core/chains { Chains }
 import ./core/depths { Depths }
 import ./core/plan { Node, Plan, Position }
@@ -34,18 +36,6 @@ pub type Dispatcher {
     @unsettled.has(at) or is_settled(node, @plan.nodes, @chains.lengths[at], @queue.slots[at])
   }
 
-// The queue has an entry for the step just if it's ready, and that entry is right.
-spec fn is_settled(node: Node, nodes: [Node], chain: Int, slot: Entry?) -> Bool {
-  if not rules.is_ready(node, nodes) { return slot is none }
-  entry = slot else return false
-  node.is_ready()
-    and if rules.is_unchanged(node, nodes) {
-      entry.resources == Resources { processors: 0, memory: 0 }
-    } else {
-      entry.resources == node.step.resources and entry.priority == chain
-    }
-}
-
 // Begins a build that has no steps yet. Its running steps will never take more than `limits`.
 export fn Dispatcher.new(limits: Resources) -> Dispatcher {
   claim result.plan.limits == limits and result.plan.nodes.is_empty()
@@ -73,7 +63,6 @@ export fn Dispatcher.add(edit self, steps: [Step]) fails Problem {
   @queue.grow_by(added.size)
   @unsettled.append(List.filled_by(added.size, offset => first + offset))
   prove every at in first..@plan.nodes.size { @unsettled[old @unsettled.size + at - first] == at }
-  prove every at in first..@plan.nodes.size { @unsettled.has(at) }
   prove every at, node in before {
     @unsettled.has(at) or is_settled(node, @plan.nodes, @chains.lengths[at], @queue.slots[at])
   } by {
@@ -118,11 +107,13 @@ export fn Dispatcher.next(edit self) -> Action {
   // it.
   claim if result is :launch(id) {
     @plan.position_of(id) is some(at)
-      and may_launch(before[at], before, @plan.limits)
+      and rules.may_launch(before[at], before, @plan.limits)
       and @plan.nodes[at].state is :running
       and rules.only_moves(before, @plan.nodes, id)
       and every other, node in before {
-        if may_launch(node, before, @plan.limits) { not is_ahead(other, at, @chains.lengths) }
+        if rules.may_launch(node, before, @plan.limits) {
+          not rules.is_ahead(other, at, @chains.lengths)
+        }
       }
   }
 
@@ -170,18 +161,6 @@ export fn Dispatcher.next(edit self) -> Action {
 
   if @plan.running_count > 0 { return :wait }
   if @plan.done_count == @plan.nodes.size { :built } else { :failed }
-}
-
-spec fn may_launch(node: Node, nodes: [Node], limits: Resources) -> Bool {
-  rules.is_ready(node, nodes)
-    and rules.fits(node, nodes, limits)
-    and not rules.is_unchanged(node, nodes)
-}
-
-spec fn is_ahead(a: Int, b: Int, chains: [Int]) -> Bool {
-  0 <= a < chains.size
-    and 0 <= b < chains.size
-    and (chains[a] > chains[b] or (chains[a] == chains[b] and a < b))
 }
 
 fn Dispatcher.skip(edit self, at: Position, output: Fingerprint) {
@@ -282,17 +261,4 @@ fn Dispatcher.block(edit self, doomed: [Position]) {
 // Returns how far a step has got.
 export fn Dispatcher.state(self, id: StepId) -> State fails Problem {
   @plan.nodes[@plan.find(id)].state
-}
-
-// A step's readiness and its inputs depend only on its needs' ids and outputs.
-proof fn only_needs_matter(node: Node, before: [Node], after: [Node]) {
-  require every need in node.needs {
-    need < before.size
-      and need < after.size
-      and before[need].step.id == after[need].step.id
-      and before[need].state.output() == after[need].state.output()
-  }
-
-  claim rules.is_ready(node, before) == rules.is_ready(node, after)
-  claim rules.is_unchanged(node, before) == rules.is_unchanged(node, after)
 }

@@ -64,10 +64,6 @@ pub fn Queue.best_within(self, room: Resources) -> Entry? {
 
   var best: Entry? = none
   for processors, ranking in @by_processors {
-    invariant if best is some(chosen) {
-      @slots[chosen.position] == chosen and chosen.resources.fits_in(room)
-    }
-
     invariant every slot in @slots {
       if slot is some(entry) and entry.resources.fits_in(room) {
         _rest.has(entry.resources.processors) or is_no_worse(best, entry)

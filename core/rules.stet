@@ -45,6 +45,17 @@ pub spec fn fits(node: Node, nodes: [Node], limits: Resources) -> Bool {
     and memory_in_use(nodes) + node.step.resources.memory <= limits.memory
 }
 
+pub spec fn may_launch(node: Node, nodes: [Node], limits: Resources) -> Bool {
+  is_ready(node, nodes) and fits(node, nodes, limits) and not is_unchanged(node, nodes)
+}
+
+// Step `a` heads a longer chain than step `b`, or an equal one and was added first.
+pub spec fn is_ahead(a: Int, b: Int, chains: [Int]) -> Bool {
+  0 <= a < chains.size
+    and 0 <= b < chains.size
+    and (chains[a] > chains[b] or (chains[a] == chains[b] and a < b))
+}
+
 // A step keeps its description and its needs, and its state only moves forward. So it can't be
 // launched twice, and an output that another step has read never changes.
 pub spec fn only_advances(before: [Node], after: [Node]) -> Bool {
