@@ -184,6 +184,9 @@ fn Dispatcher.settle(edit self) {
   claim rules.only_moves(old @plan.nodes, @plan.nodes, none)
 
   @unsettled.append(@chains.refresh(@plan, @depths))
+
+  // A step is listed once for each need that was added or met, and settling it may read them all.
+  @unsettled = Set.of(@unsettled).keys()
   while not @unsettled.is_empty() { @settle_one() }
 }
 

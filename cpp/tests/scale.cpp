@@ -134,6 +134,22 @@ static void discoveries(StepId count) {
   sim.expect_all_run();
 }
 
+// A package that's current is told of all its needs at once, after they're done.
+static void late_needs(StepId count) {
+  Simulation sim;
+  for (StepId id = 0; id < count; id++) sim.new_step();
+  sim.build.add(sim.steps);
+  sim.expect_all_run();
+
+  Step &package = sim.new_step();
+  package.output_on_disk = Fingerprint{};
+  package.last_run = Receipt{};
+  for (StepId id = count; id-- > 0;) package.last_run->inputs.push_back({id, {0, id}});
+  sim.build.add({package});
+  for (StepId id = 0; id < count; id++) sim.build.add_need(package.id, id);
+  EXPECT(sim.run() == Action::built && sim.skipped == 1);
+}
+
 // Each failure blocks a step that also needs a tool, whose chain gets shorter while it waits for room.
 static void failures(StepId count) {
   Simulation sim;
@@ -167,6 +183,7 @@ int main(int argc, char **argv) {
       {"crowded", crowded},
       {"one chain", one_chain_added_a_step_at_a_time},
       {"discoveries", discoveries},
+      {"late needs", late_needs},
       {"failures", failures},
       {"tied failures", tied_failures},
   };
