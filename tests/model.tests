@@ -2,7 +2,7 @@
 // stores only what it was told, and works everything else out again each time.
 
 import random
-import /core/step { Fingerprint, Input, Receipt, Resources, State, Step, StepId }
+import /core/step { Fingerprint, Input, Problem, Receipt, Resources, State, Step, StepId }
 import /dispatcher { Action, Dispatcher }
 
 type Model {
@@ -60,7 +60,7 @@ fn Model.next(edit self) -> Action {
   fitting = ready.filter(step => {
     together = (running + [step]).map(each => each.resources)
     together.sum(each => Int(each.processors)) <= @limits.processors
-      and together.sum(each => Int(each.memory)) <= Int(@limits.memory)
+      and together.sum(each => i128(each.memory)) <= @limits.memory
   })
 
   if fitting.min_by(step => -chain(step, pending)) is some(step) {
@@ -76,27 +76,131 @@ fn Model.leads_to(self, from: StepId, to: StepId) -> Bool {
   from == to or @step(from).needs.any(need => @leads_to(need, to))
 }
 
+// Whether each of these steps needs the next and the last needs the first, with none named twice.
+fn Model.is_cycle(self, ids: [StepId]) -> Bool {
+  for i, id in ids {
+    step = @steps.get(id) else return false
+    if not step.needs.has(ids[(i + 1) % ids.size]) { return false }
+  }
+
+  not ids.is_empty() and Set.of(ids).size == ids.size
+}
+
+// Takes away the steps that need none of those that are left. Only a cycle can stop that.
+fn Model.has_cycle(self) -> Bool {
+  var left = Set.of(@steps.keys())
+  while left.keys().first_where(id => not left.has_any(Set.of(@step(id).needs))) is some(id) {
+    _ = left.swap_remove(id)
+  }
+
+  not left.is_empty()
+}
+
+fn Model.with_steps(self, batch: [Step]) -> Model {
+  var grown = copy self
+  for step in batch { grown.steps[step.id] = step }
+  grown
+}
+
+// All the reasons to refuse a batch, apart from cycles.
+fn Model.faults(self, batch: [Step]) -> List<Problem> {
+  ids = @steps.keys() + batch.map(step => step.id)
+  var faults = List<Problem>()
+  for step in batch {
+    if ids.count(id => id == step.id) > 1 { faults.push(:duplicate_step(step.id)) }
+    if step.resources.processors > @limits.processors or step.resources.memory > @limits.memory {
+      faults.push(:exceeds_limits(step.id))
+    }
+
+    for need in step.needs {
+      if not ids.has(need) { faults.push(:unknown_step(need)) }
+    }
+  }
+
+  faults
+}
+
 // One random build, on both.
-type Trial { rng: random.Rng, build: Dispatcher, model: Model }
+type Trial {
+  rng: random.Rng,
+  build: Dispatcher,
+  model: Model,
+  durations: List<u32>,  // Its steps take one of these, so that chains often tie.
+  hashes: (Fingerprint, Fingerprint),
+}
+
+const all_limits: List<Resources> = [
+  Resources { processors: 4, memory: 12 },
+  Resources { processors: 1, memory: 1000 },
+  Resources { processors: 64, memory: 3 },
+  Resources { processors: 0, memory: 0 },
+  Resources { processors: 16, memory: 1 << 36 },
+  Resources { processors: u32.max_value(), memory: u64.max_value() },
+]
+
+const all_durations: List<List<u32>> = [
+  [0, 1, 2, 3, 4, 5],
+  [1],
+  [0, 0, 1],
+  [7, 300, 65_536, 1_000_000],
+  [1, 1 << 31, u32.max_value() - 1, u32.max_value()],
+]
+
+fn Trial.new(seed: u64, limits: Resources) -> Trial {
+  var rng = random.new(seed)
+  durations = all_durations[rng.below(all_durations.size)]
+
+  // The two fingerprints differ in just one bit, which may be any of the 128.
+  usual = Fingerprint { high: rng.next(), low: rng.next() }
+  bit = u64(1) << rng.below(64)
+  rare = if rng.below(2) == 0 {
+    Fingerprint { ..usual, high: usual.high ^ bit }
+  } else {
+    Fingerprint { ..usual, low: usual.low ^ bit }
+  }
+
+  build = Dispatcher.new(limits)
+  Trial { rng, build, model: Model { limits }, durations, hashes: (usual, rare) }
+}
 
 // There are only two, so that they often match.
 fn Trial.some_hash(edit self) -> Fingerprint {
-  Fingerprint { high: 0, low: u64(@rng.below(6) / 5) }
+  if @rng.below(6) > 0 { @hashes.0 } else { @hashes.1 }
 }
 
 fn Trial.some_id(edit self, among: [StepId]) -> StepId { among[@rng.below(among.size)] }
 
+// Usually a step of the build, and now and then one that it has never heard of.
+fn Trial.any_id(edit self) -> StepId {
+  if @rng.below(20) == 0 { @rng.next() } else { @some_id(@model.steps.keys()) }
+}
+
+// A number of twelfths of the limit, or one more than that, so that steps often only just fit.
+fn Trial.some_share(edit self, limit: u64) -> u64 {
+  twelfths = min(@rng.below(13), @rng.below(13))
+  u64(min(i128(limit) * twelfths / 12 + @rng.below(3) / 2, i128(limit)))
+}
+
 fn Trial.some_step(edit self, id: StepId, earlier: [StepId]) -> Step {
   var needs = List<StepId>(), inputs = List<Input>()
-  for _ in 0..@rng.below(min(earlier.size, 2) + 1) { needs.push(@some_id(earlier)) }
+  for _ in 0..@rng.below(min(earlier.size, 3) + 1) { needs.push(@some_id(earlier)) }
   for need in needs { inputs.push(Input { step: need, output: @some_hash() }) }
   @rng.shuffle(edit inputs)
+  match @rng.below(12) {
+    0 => _ = inputs.pop()
+    1 => inputs.push(Input { step: @rng.choice(earlier) else id, output: @some_hash() })
+    else => {}
+  }
+
   receipt = Receipt { sources: @some_hash(), inputs, output: @some_hash() }
   Step {
     id,
     needs,
-    resources: Resources { processors: u32(@rng.below(4)), memory: u64(@rng.below(11)) },
-    duration_ms: u32(@rng.below(6)),
+    resources: Resources {
+      processors: u32(@some_share(@model.limits.processors)),
+      memory: @some_share(@model.limits.memory),
+    },
+    duration_ms: @durations[@rng.below(@durations.size)],
     sources: @some_hash(),
     last_run: if @rng.below(2) == 0 { receipt } else { none },
     output_on_disk: if @rng.below(8) > 0 { @some_hash() } else { none },
@@ -106,31 +210,90 @@ fn Trial.some_step(edit self, id: StepId, earlier: [StepId]) -> Step {
 fn Trial.add_steps(edit self, count: Int) {
   var ids = @model.steps.keys(), batch = List<Step>()
   for _ in 0..count {
-    id = StepId(1000 - ids.size)
+    id = @rng.next()
     batch.push(@some_step(id, ids))
     ids.push(id)
   }
 
   @rng.shuffle(edit batch)
 
-  // A refused batch has to leave no trace, so try it first with a step that needs itself.
+  // A refused batch has to leave no trace, so try it first with a step that needs itself, and then
+  // with other damage.
   expect @build.add(batch + [Step { ..batch[0], id: 0, needs: [0] }]) fails :cycle([0])
-  @build.add(batch)
-  for step in batch { @model.steps[step.id] = step }
+  for _ in 0..3 {
+    if @try_to_add(@damaged(batch)) { return }
+  }
+
+  expect @try_to_add(batch)
+}
+
+// The batch with a few changes, which usually make it a bad one.
+fn Trial.damaged(edit self, batch: [Step]) -> List<Step> {
+  var steps = copy batch
+  new_ids = batch.map(step => step.id)
+  for _ in 0..=@rng.below(2) {
+    edit step = steps[@rng.below(steps.size)]
+    match @rng.below(7) {
+      0 => step.id = @some_id(@model.steps.keys() + new_ids)
+      1 => step.needs.push(@rng.next())
+      2 => step.resources.processors = @model.limits.processors.saturating_add(1)
+      3 => step.resources.memory = @model.limits.memory.saturating_add(1)
+      4 => step.needs.push(@some_id(new_ids))
+      else => {
+        ring = @rng.sample(new_ids, 1 + @rng.below(min(new_ids.size, 5)))
+        for edit member in steps {
+          if ring.find(member.id) is some(i) { member.needs.push(ring[(i + 1) % ring.size]) }
+        }
+      }
+    }
+  }
+
+  steps
+}
+
+// Returns whether the batch was accepted. If it has several faults, any of them may be named.
+fn Trial.try_to_add(edit self, batch: [Step]) -> Bool {
+  faults = @model.faults(batch)
+  grown = @model.with_steps(batch)
+  before = copy @build
+  @build.add(batch) catch problem {
+    expect faults.has(problem) or (problem is :cycle(ids) and grown.is_cycle(ids))
+    expect @build == before
+    return false
+  }
+
+  expect faults.is_empty() and not grown.has_cycle()
+  @model = grown
+  true
 }
 
 fn Trial.add_need(edit self) {
-  ids = @model.steps.keys()
-  (id, need) = (@some_id(ids), @some_id(ids))
-  if @model.started.has(id) {
-    expect @build.add_need(id, need) fails :already_started(_)
-  } else if @model.leads_to(need, id) {
-    expect @build.add_need(id, need) fails :cycle(_)
+  (id, need) = (@any_id(), @any_id())
+  if not @model.steps.has(id) {
+    expect @build.add_need(id, need) fails :unknown_step(named) and named == id
+  } else if @model.started.has(id) {
+    expect @build.add_need(id, need) fails :already_started(named) and named == id
+  } else if not @model.steps.has(need) {
+    expect @build.add_need(id, need) fails :unknown_step(named) and named == need
   } else {
-    @build.add_need(id, need)
     step = @model.step(id)
-    @model.steps[id] = Step { ..step, needs: step.needs + [need] }
+    grown = @model.with_steps([Step { ..step, needs: step.needs + [need] }])
+    if @model.leads_to(need, id) {
+      expect @build.add_need(id, need) fails :cycle(ids) and grown.is_cycle(ids)
+    } else {
+      @build.add_need(id, need)
+      @model = grown
+    }
   }
+}
+
+// Reports a step that isn't running, which has to be refused.
+fn Trial.report_wrongly(edit self) {
+  id = @any_id()
+  if @model.started.get(id) == :running { return }
+  expected: Problem = if @model.steps.has(id) { :not_running(id) } else { :unknown_step(id) }
+  expect @build.report_success(id, @hashes.0) fails problem and problem == expected
+  expect @build.report_failure(id) fails other and other == expected
 }
 
 fn Trial.end_a_step(edit self) {
@@ -147,29 +310,30 @@ fn Trial.end_a_step(edit self) {
   }
 }
 
+fn Trial.compare_states(self) {
+  for id, _ in @model.steps { expect @build.state(id) == @model.state(id) }
+}
+
 fn Trial.decide(edit self) -> Action {
   action = @build.next()
   expect action == @model.next()
-  for id, _ in @model.steps { expect @build.state(id) == @model.state(id) }
+  @compare_states()
   action
 }
 
 test "every decision is the one that the spec's rules give" (seed: u64) {
-  limits = Resources { processors: 4, memory: 12 }
-  var trial = Trial {
-    rng: random.new(seed),
-    build: Dispatcher.new(limits),
-    model: Model { limits },
-  }
-
+  var trial = Trial.new(seed, each(all_limits))
   trial.add_steps(14)
   for _ in 0..60 {
-    match trial.rng.below(12) {
+    match trial.rng.below(13) {
       0 => trial.add_steps(1 + trial.rng.below(3))
       1..=4 => trial.add_need()
       5..=7 => trial.end_a_step()
+      8 => trial.report_wrongly()
       else => _ = trial.decide()
     }
+
+    trial.compare_states()
   }
 
   loop {
