@@ -1,6 +1,6 @@
-// Runs large builds of awkward shapes, checks the order and the limits, and prints the times.
+// Runs large builds of awkward shapes, and checks the order, the limits and how the time grows.
 // Usage: scale STEPS
-#include <chrono>
+#include <ctime>
 #include <functional>
 #include <queue>
 #include <random>
@@ -176,9 +176,33 @@ static void tied_failures(StepId count) {
   EXPECT(sim.run() == Action::failed && sim.launched == sources + 1);
 }
 
+using Shape = void (*)(StepId);
+
+// Processor time, which doesn't count the time that other programs had the processor.
+static double seconds_for(Shape shape, StepId steps, int builds) {
+  const std::clock_t start = std::clock();
+  for (int i = 0; i < builds; i++) shape(steps);
+  return double(std::clock() - start) / CLOCKS_PER_SEC;
+}
+
+// A limit in seconds would depend on the machine. So one large build is compared with the same
+// number of steps in many small ones. If the work is quadratic, it takes up to `small_builds` times
+// as long. If it isn't, logarithms and cache misses still make it 2 to 10 times slower.
+static const int small_builds = 200;
+static const double max_slowdown = 20;
+
+static bool scales(const char *name, Shape shape, StepId steps) {
+  const double small = seconds_for(shape, steps / small_builds, small_builds);
+  const double large = seconds_for(shape, steps, 1);
+  std::printf("%-26s %.2f s, %.1f times as long as in small builds\n", name, large, large / small);
+  std::fflush(stdout);
+  return large <= max_slowdown * small;
+}
+
 int main(int argc, char **argv) {
   EXPECT(argc == 2);
-  const std::pair<const char *, void (*)(StepId)> shapes[] = {
+  const StepId steps = std::stoull(argv[1]);
+  const std::pair<const char *, Shape> shapes[] = {
       {"layers, built and rebuilt", layers_and_rebuild},
       {"crowded", crowded},
       {"one chain", one_chain_added_a_step_at_a_time},
@@ -188,9 +212,7 @@ int main(int argc, char **argv) {
       {"tied failures", tied_failures},
   };
   for (auto [name, shape] : shapes) {
-    auto start = std::chrono::steady_clock::now();
-    shape(std::stoull(argv[1]));
-    std::printf("%-26s %.2f s\n", name, std::chrono::duration<double>(std::chrono::steady_clock::now() - start).count());
-    std::fflush(stdout);
+    // A busy machine can spoil one measurement, but quadratic work is slow every time.
+    EXPECT(scales(name, shape, steps) || scales(name, shape, steps));
   }
 }
