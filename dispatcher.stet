@@ -30,6 +30,11 @@ pub type Dispatcher {
   // Plan has the claims about the limits and the order. These are about what any call may change.
   claim every method { @plan.limits == old @plan.limits }
   claim every method { rules.only_advances(old @plan.nodes, @plan.nodes) }
+  // Only `next` launches or skips a step, and only a report ends one.
+  claim every pub method except [next] { rules.starts_nothing(old @plan.nodes, @plan.nodes) }
+  claim every pub method except [report_success, report_failure] {
+    rules.only_ends(old @plan.nodes, @plan.nodes, none)
+  }
   // The queue is up to date, apart from the unsettled steps.
   claim @queue.slots.size == @plan.nodes.size and @chains.lengths.size == @plan.nodes.size
   claim every at, node in @plan.nodes {
@@ -48,6 +53,7 @@ export fn Dispatcher.new(limits: Resources) -> Dispatcher {
 export fn Dispatcher.add(edit self, steps: [Step]) fails Problem {
   claim if fails { identical(self, old self) }
   claim if succeeds { @plan.nodes.size == old @plan.nodes.size + steps.size }
+  claim (old @plan.nodes).is_prefix_of(@plan.nodes)
   claim if succeeds {
     every i, step in steps {
       spec node = @plan.nodes[old @plan.nodes.size + i]
@@ -80,7 +86,7 @@ export fn Dispatcher.add_need(edit self, id: StepId, needed: StepId) fails Probl
   claim if succeeds {
     @plan.position_of(id) is some(at)
       and @plan.position_of(needed) is some(need)
-      and @plan.nodes[at].needs.has(need)
+      and rules.only_links(old @plan.nodes, @plan.nodes, at, need)
   }
 
   at = @plan.find_unstarted(id)
@@ -247,7 +253,10 @@ export fn Dispatcher.report_success(edit self, id: StepId, output: Fingerprint) 
 export fn Dispatcher.report_failure(edit self, id: StepId) fails Problem {
   claim if fails { identical(self, old self) }
   claim if succeeds {
-    @plan.position_of(id) is some(at) and @plan.nodes[at].state is :failed
+    rules.only_ends(old @plan.nodes, @plan.nodes, id)
+      and rules.has_same_needs(old @plan.nodes, @plan.nodes)
+      and @plan.position_of(id) is some(at)
+      and @plan.nodes[at].state is :failed
   }
 
   at = @plan.find_running(id)

@@ -5,6 +5,8 @@ import ./step { Input, Resources, State, Step, StepId }
 
 pub spec fn is_done(state: State) -> Bool { state is :succeeded(_) | :skipped(_) }
 
+pub spec fn is_unstarted(state: State) -> Bool { state is :pending | :blocked }
+
 // The step is pending, and everything it needs has succeeded or been found current.
 pub spec fn is_ready(node: Node, nodes: [Node]) -> Bool {
   node.state is :pending
@@ -57,11 +59,13 @@ pub spec fn is_ahead(a: Int, b: Int, chains: [Int]) -> Bool {
 }
 
 // A step keeps its description and its needs, and its state only moves forward. So it can't be
-// launched twice, and an output that another step has read never changes.
+// launched twice, and an output that another step has read never changes. Once it has started, it
+// gains no needs.
 pub spec fn only_advances(before: [Node], after: [Node]) -> Bool {
   before.size <= after.size and every at, was in before {
     after[at].step == was.step
       and was.needs.is_prefix_of(after[at].needs)
+      and (is_unstarted(was.state) or after[at].needs == was.needs)
       and may_become(was.state, after[at].state)
   }
 }
@@ -72,6 +76,31 @@ spec fn may_become(was: State, now: State) -> Bool {
     :running => now is :running | :succeeded(_) | :failed
     :succeeded(_) | :skipped(_) | :failed | :blocked => now == was
   }
+}
+
+// No step has been launched or skipped, not even a new one.
+pub spec fn starts_nothing(before: [Node], after: [Node]) -> Bool {
+  every at, node in after {
+    is_unstarted(node.state) or (at < before.size and not is_unstarted(before[at].state))
+  }
+}
+
+// Every running step is still running, unless it has this id.
+pub spec fn only_ends(before: [Node], after: [Node], id: StepId?) -> Bool {
+  before.size <= after.size and every at, was in before {
+    if was.state is :running { after[at].state is :running or was.step.id == id }
+  }
+}
+
+// The steps are those that there were, with the same needs, but for one more that `at` has.
+pub spec fn only_links(before: [Node], after: [Node], at: Size, need: Size) -> Bool {
+  before.size == after.size and every other, was in before {
+    after[other].needs == if other == at { was.needs + [need] } else { was.needs }
+  }
+}
+
+pub spec fn has_same_needs(before: [Node], after: [Node]) -> Bool {
+  before.size == after.size and every at, was in before { after[at].needs == was.needs }
 }
 
 // The steps are as they were, but for the state of the one with this id.
