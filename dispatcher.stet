@@ -228,6 +228,8 @@ fn entry_for(plan: Plan, at: Position, chain: Int) -> Entry {
 // and pass it as the step's `last_run` in the next build.
 export fn Dispatcher.report_success(edit self, id: StepId, output: Fingerprint) -> Receipt
     fails Problem {
+  claim succeeds == ((old @plan).state_of(id) == :running)
+  claim if fails problem { rules.is_bad_report(problem, id, @plan.state_of(id)) }
   claim if fails { identical(self, old self) }
   claim if succeeds {
     rules.only_moves(old @plan.nodes, @plan.nodes, id)
@@ -251,6 +253,8 @@ export fn Dispatcher.report_success(edit self, id: StepId, output: Fingerprint) 
 // Reports that a running step has failed, or couldn't be launched. The steps that need it are
 // blocked, and the others go on.
 export fn Dispatcher.report_failure(edit self, id: StepId) fails Problem {
+  claim succeeds == ((old @plan).state_of(id) == :running)
+  claim if fails problem { rules.is_bad_report(problem, id, @plan.state_of(id)) }
   claim if fails { identical(self, old self) }
   claim if succeeds {
     rules.only_ends(old @plan.nodes, @plan.nodes, id)
@@ -272,5 +276,11 @@ fn Dispatcher.block(edit self, doomed: [Position]) {
 
 // Returns how far a step has got.
 export fn Dispatcher.state(self, id: StepId) -> State fails Problem {
+  claim if @plan.state_of(id) is some(state) {
+    succeeds and result == state
+  } else {
+    fails :unknown_step(named) and named == id
+  }
+
   @plan.nodes[@plan.find(id)].state
 }

@@ -54,6 +54,16 @@ pub fn Plan.new(limits: Resources) -> Plan { Plan { limits, free: limits } }
 
 pub spec fn Plan.position_of(self, id: StepId) -> Position? { @positions.get(id) }
 
+pub spec fn Plan.state_of(self, id: StepId) -> State? {
+  claim every node in @nodes {
+    if node.step.id == id { result == node.state }
+  }
+
+  claim (result is none) == every node in @nodes { node.step.id != id }
+
+  @nodes[try @position_of(id)].state
+}
+
 pub fn Plan.find(self, id: StepId) -> Position fails Problem {
   @positions.get(id) else fail :unknown_step(id)
 }

@@ -1,7 +1,7 @@
 // The spec's words, for claims to use. They're written apart from the code that they judge.
 
 import ./plan { Node }
-import ./step { Input, Resources, State, Step, StepId }
+import ./step { Input, Problem, Resources, State, Step, StepId }
 
 pub spec fn is_done(state: State) -> Bool { state is :succeeded(_) | :skipped(_) }
 
@@ -115,4 +115,9 @@ pub spec fn stands_for(node: Node, step: Step, nodes: [Node]) -> Bool {
   node.step == step
     and node.needs.size == step.needs.size
     and every i, need in node.needs { need < nodes.size and nodes[need].step.id == step.needs[i] }
+}
+
+// The problem is what's wrong with reporting the step `id`, whose state is none if it's unknown.
+pub spec fn is_bad_report(problem: Problem, id: StepId, state: State?) -> Bool {
+  if state is none { problem == :unknown_step(id) } else { problem == :not_running(id) }
 }
