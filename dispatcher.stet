@@ -51,6 +51,11 @@ export fn Dispatcher.new(limits: Resources) -> Dispatcher {
 // Adds all of the steps, or none. They may need each other in any order, and any step that was
 // added before. This can be called at any point in the build, even after it was over.
 export fn Dispatcher.add(edit self, steps: [Step]) fails Problem {
+  // A batch is only refused for a real fault, so a valid one is accepted.
+  claim if fails problem {
+    rules.is_bad_batch(problem, steps, @plan.nodes, @plan.limits)
+  }
+
   claim if fails { identical(self, old self) }
   claim if succeeds { @plan.nodes.size == old @plan.nodes.size + steps.size }
   claim (old @plan.nodes).is_prefix_of(@plan.nodes)

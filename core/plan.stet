@@ -1,7 +1,7 @@
 // The graph of steps, how far each has got, and what the running ones take. This module says what
 // may happen, and leaves the choice of what does happen to the dispatcher.
 
-import graph
+import ./order { is_needs_first, needs_first }
 import ./rules
 import ./step { Fingerprint, Input, Problem, Resources, State, Step, StepId }
 
@@ -30,6 +30,8 @@ pub type Plan {
   // limits.
   claim rules.processors_in_use(@nodes) + @free.processors == @limits.processors
   claim rules.memory_in_use(@nodes) + @free.memory == @limits.memory
+  // Every step would fit if it ran alone.
+  claim every node in @nodes { rules.is_within(node.step.resources, @limits) }
   // **Order.** A step that has started has had all its needs met.
   claim every node in @nodes { needs_are_counted(node, @nodes) }
   claim every node in @nodes {
@@ -77,8 +79,10 @@ pub fn Plan.add(edit self, steps: [Step]) -> List<Position> fails Problem {
   }
 
   claim if succeeds {
-    result.size == steps.size and every at in result { at >= old @nodes.size }
+    is_needs_first(result, @nodes[old @nodes.size..], old @nodes.size)
   }
+
+  claim if fails problem { rules.is_bad_batch(problem, steps, @nodes, @limits) }
 
   claim if succeeds {
     every i, step in steps {
@@ -89,7 +93,9 @@ pub fn Plan.add(edit self, steps: [Step]) -> List<Position> fails Problem {
 
   first = @nodes.size
   nodes = @nodes_for(steps)
-  order = needs_first(nodes, first)
+  order = needs_first(nodes, first) catch cycle {
+    fail :cycle(cycle.offsets.map(offset => steps[offset].id))
+  }
 
   @append(nodes)
   for at in order {
@@ -101,6 +107,7 @@ pub fn Plan.add(edit self, steps: [Step]) -> List<Position> fails Problem {
 
 fn Plan.append(edit self, take nodes: List<Node>) {
   proved require every node in nodes { is_fresh(node, @nodes.size + nodes.size) }
+  proved require every node in nodes { rules.is_within(node.step.resources, @limits) }
   proved require has_new_ids(nodes.map(node => node.step), @positions)
   claim @nodes == old @nodes + old nodes and @limits == old @limits
 
@@ -126,7 +133,12 @@ spec fn is_fresh(node: Node, count: Int) -> Bool {
 
 // Checks each new step, and finds the positions of its needs.
 fn Plan.nodes_for(self, steps: [Step]) -> List<Node> fails Problem {
+  claim if fails problem { rules.is_bad_batch(problem, steps, @nodes, @limits) }
   claim if succeeds { result.size == steps.size }
+  claim if succeeds {
+    every step in steps { rules.is_within(step.resources, @limits) }
+  }
+
   claim if succeeds {
     every i, node in result { rules.stands_for(node, steps[i], @nodes + result) }
   }
@@ -150,27 +162,42 @@ fn Plan.nodes_for(self, steps: [Step]) -> List<Node> fails Problem {
     added[step.id] = @nodes.size + offset
   }
 
-  steps.map(step => Node { step, needs: step.needs.map(id => added.get(id) else @find(id)) })
+  var nodes = List<Node>()
+  nodes.reserve(steps.size)
+  for offset, step in steps {
+    invariant nodes.size == offset
+    invariant every i, node in nodes {
+      node.step == steps[i]
+        and is_fresh(node, @nodes.size + steps.size)
+        and node.needs.size == steps[i].needs.size
+        and every k, need in node.needs { @position_with(added, steps[i].needs[k]) == need }
+    }
+
+    nodes.push(Node { step, needs: @find_all(step.needs, added) })
+  }
+
+  nodes
 }
 
-// Returns the positions of new nodes, which start at `first`, with each after all that it needs.
-// No older step needs a new one, so a cycle can only be among the new ones.
-fn needs_first(nodes: [Node], first: Position) -> List<Position> fails Problem {
+spec fn Plan.position_with(self, added: Map<StepId, Position>, id: StepId) -> Position? {
+  added.get(id) else @positions.get(id)
+}
+
+// Finds steps that were added before, or are being added now.
+fn Plan.find_all(self, ids: [StepId], added: Map<StepId, Position>) -> List<Position>
+    fails Problem {
+  claim if fails problem {
+    problem is :unknown_step(id) and ids.has(id) and not added.has(id) and not @positions.has(id)
+  }
+
   claim if succeeds {
-    result.size == nodes.size and every at in result { at >= first }
+    result.size == ids.size and every k, at in result { @position_with(added, ids[k]) == at }
   }
 
-  among_new = graph.Graph.of(nodes, (edit edges, node) => {
-    for need in node.needs {
-      if need >= first { edges.add(need - first) }
-    }
-  })
-
-  order = among_new.reverse_toposort() catch cycle {
-    fail :cycle(cycle.nodes.map(offset => nodes[offset].step.id))
-  }
-
-  order.map(offset => first + offset)
+  var found = List<Position>()
+  found.reserve(ids.size)
+  for id in ids { found.push(added.get(id) else @find(id)) }
+  found
 }
 
 pub fn Plan.find_unstarted(self, id: StepId) -> Position fails Problem {

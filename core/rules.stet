@@ -41,6 +41,10 @@ pub spec fn memory_in_use(nodes: [Node]) -> Int {
   nodes.sum(node => if node.state is :running { node.step.resources.memory } else { 0 })
 }
 
+pub spec fn is_within(resources: Resources, limits: Resources) -> Bool {
+  resources.processors <= limits.processors and resources.memory <= limits.memory
+}
+
 // The step could run beside those that are running.
 pub spec fn fits(node: Node, nodes: [Node], limits: Resources) -> Bool {
   processors_in_use(nodes) + node.step.resources.processors <= limits.processors
@@ -120,4 +124,36 @@ pub spec fn stands_for(node: Node, step: Step, nodes: [Node]) -> Bool {
 // The problem is what's wrong with reporting the step `id`, whose state is none if it's unknown.
 pub spec fn is_bad_report(problem: Problem, id: StepId, state: State?) -> Bool {
   if state is none { problem == :unknown_step(id) } else { problem == :not_running(id) }
+}
+
+// The problem is something that's really wrong with adding this batch to the steps in `nodes`.
+pub spec fn is_bad_batch(
+  problem: Problem,
+  batch: [Step],
+  nodes: [Node],
+  limits: Resources,
+) -> Bool {
+  match problem {
+    :duplicate_step(id) => any i, step in batch {
+      step.id == id and (has_step(nodes, id) or any j in 0..i { batch[j].id == id })
+    }
+    :unknown_step(id) => any step in batch { step.needs.has(id) }
+      and not has_step(nodes, id)
+      and every step in batch { step.id != id }
+    :exceeds_limits(id) => any step in batch {
+      step.id == id and not is_within(step.resources, limits)
+    }
+    :cycle(ids) => ids.size > 0
+      and every i in 1..ids.size { names_need(batch, ids[i - 1], ids[i]) }
+      and names_need(batch, ids[ids.size - 1], ids[0])
+    :not_running(_) | :already_started(_) => false
+  }
+}
+
+spec fn has_step(nodes: [Node], id: StepId) -> Bool {
+  any node in nodes { node.step.id == id }
+}
+
+pub spec fn names_need(batch: [Step], id: StepId, needed: StepId) -> Bool {
+  any step in batch { step.id == id and step.needs.has(needed) }
 }

@@ -116,6 +116,16 @@ static void one_chain_added_a_step_at_a_time(StepId count) {
   sim.expect_all_run();
 }
 
+// Each step needs the next two in the batch, so ordering them goes as deep as the batch is long.
+static void one_chain_listed_backward(StepId count) {
+  Simulation sim;
+  for (StepId id = 0; id < count; id++) sim.new_step({id + 1, id + 2});
+  sim.new_step();
+  sim.new_step();
+  sim.build.add(sim.steps);
+  sim.expect_all_run();
+}
+
 // Each scan finds a step that needs a tool that's still to be built, and that the package needs.
 static void discoveries(StepId count) {
   Simulation sim;
@@ -206,6 +216,7 @@ int main(int argc, char **argv) {
       {"layers, built and rebuilt", layers_and_rebuild},
       {"crowded", crowded},
       {"one chain", one_chain_added_a_step_at_a_time},
+      {"one chain, backward", one_chain_listed_backward},
       {"discoveries", discoveries},
       {"late needs", late_needs},
       {"failures", failures},
