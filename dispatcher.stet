@@ -35,6 +35,7 @@ pub type Dispatcher {
   claim every pub method except [report_success, report_failure] {
     rules.only_ends(old @plan.nodes, @plan.nodes, none)
   }
+  claim @depths.agrees_with(@plan.nodes)
   // The queue is up to date, apart from the unsettled steps.
   claim @queue.slots.size == @plan.nodes.size and @chains.lengths.size == @plan.nodes.size
   claim every at, node in @plan.nodes {
@@ -87,6 +88,8 @@ export fn Dispatcher.add(edit self, steps: [Step]) fails Problem {
 // before you call `next` again, whether the step succeeded or was skipped. The steps that need it
 // can't have started by then.
 export fn Dispatcher.add_need(edit self, id: StepId, needed: StepId) fails Problem {
+  // A need is only refused for a real fault, so a valid one is accepted.
+  claim if fails problem { rules.is_bad_need(problem, id, needed, @plan) }
   claim if fails { identical(self, old self) }
   claim if succeeds {
     @plan.position_of(id) is some(at)
@@ -96,12 +99,11 @@ export fn Dispatcher.add_need(edit self, id: StepId, needed: StepId) fails Probl
 
   at = @plan.find_unstarted(id)
   need = @plan.find(needed)
-  if @depths.cycle_through(@plan, at, need) is some(cycle) {
-    fail :cycle(cycle.map(on_cycle => @plan.nodes[on_cycle].step.id))
+  @depths.add_need(@plan, at, need) catch cycle {
+    fail :cycle(cycle.path.map(on_cycle => @plan.nodes[on_cycle].step.id))
   }
 
   @plan.add_need(at, need)
-  @depths.add_need(@plan, at, need)
   @chains.add_need(@plan, at, need)
   @unsettled.push(at)
   if @plan.nodes[need].state.is_lost() { @block([at]) }

@@ -4,62 +4,216 @@
 // Most discovered needs are already shallower than the step that needs them. Those can't close a
 // cycle and change no depth, so they cost nothing, however large the graph is.
 
-import ./plan { Plan, Position }
+import ./order { is_needs_first }
+import ./plan { Node, Plan, Position }
+import ./rules
 
 pub type Depths { pub readonly of: List<Int> = [] }
+  claim every depth in @of { depth >= 0 }
+
+// A new need would close a cycle. Each of these steps needs the next, and the last would need the
+// first.
+pub data Cycle { path: List<Position> }
+
+pub spec fn Depths.agrees_with(self, nodes: [Node]) -> Bool {
+  @of.size == nodes.size and every at in 0..nodes.size { is_below_needs(@of, nodes, at) }
+}
+
+spec fn is_below_needs(depths: [Int], nodes: [Node], at: Int) -> Bool {
+  0 <= at < nodes.size and every need in nodes[at].needs { is_below(depths, nodes, at, need) }
+}
+
+pub spec fn is_below(depths: [Int], nodes: [Node], at: Int, need: Int) -> Bool {
+  depths.size == nodes.size
+    and 0 <= at < nodes.size
+    and 0 <= need < nodes.size
+    and (not rules.is_unstarted(nodes[need].state) or depths[need] < depths[at])
+}
 
 pub fn Depths.new() -> Depths { Depths {} }
 
 // Places the steps that were just added. `added` has each after all that it needs.
 pub fn Depths.add(edit self, plan: Plan, added: [Position]) {
+  spec first = old @of.size
+
+  proved require @of.size <= plan.nodes.size and @agrees_with(plan.nodes[..@of.size])
+  proved require is_needs_first(added, plan.nodes[@of.size..], @of.size)
+  claim @agrees_with(plan.nodes)
+
   @of.grow_by(added.size, 0)
-  for at in added {
-    for need in plan.nodes[at].needs {
-      if not plan.nodes[need].state.has_started() { @of[at] = max(@of[at], @of[need] + 1) }
-    }
+  for i, at in added {
+    invariant @of.size == plan.nodes.size and every depth in @of { depth >= 0 }
+    invariant every earlier in 0..first { @of[earlier] == (old @of)[earlier] }
+    invariant every j in 0..i { is_below_needs(@of, plan.nodes, added[j]) }
+
+    @of[at] = depth_for(@of, plan, at)
   }
 }
 
-// Returns the cycle that there would be if `at`, which hasn't started, came to need `need`.
-pub fn Depths.cycle_through(self, plan: Plan, at: Position, need: Position) -> List<Position>? {
-  if not @is_out_of_order(plan, at, need) { return none }
-
-  var came_from = Map<Position, Position>(), unvisited: List<Position> = [at]
-  while unvisited.pop() is some(here) {
-    if here == need { return path_back(came_from, need) }
-    for next in plan.dependents[here] {
-      if @of[next] > @of[need] or came_from.has(next) { continue }
-      came_from[next] = here
-      unvisited.push(next)
-    }
+fn depth_for(depths: [Int], plan: Plan, at: Position) -> Int {
+  proved require depths.size == plan.nodes.size
+  claim result >= 0
+  claim every need in plan.nodes[at].needs {
+    if rules.is_unstarted(plan.nodes[need].state) { depths[need] < result }
   }
 
-  none
+  var depth = 0
+  for need in plan.nodes[at].needs {
+    if not plan.nodes[need].state.has_started() { depth = max(depth, depths[need] + 1) }
+  }
+
+  depth
 }
 
-// Takes note that `at` has come to need `need`, which closed no cycle.
-pub fn Depths.add_need(edit self, plan: Plan, at: Position, need: Position) {
-  if not @is_out_of_order(plan, at, need) { return }
+// Makes room for `at`, which hasn't started, to need `need`, unless that would close a cycle.
+pub fn Depths.add_need(edit self, plan: Plan, at: Position, need: Position) fails Cycle {
+  proved require @agrees_with(plan.nodes), need < plan.nodes.size
+  proved require at < plan.nodes.size and rules.is_unstarted(plan.nodes[at].state)
+  claim if fails { identical(self, old self) }
+  claim if fails cycle { rules.is_path(cycle.path, need, at, plan.nodes) }
+  claim if succeeds {
+    @agrees_with(plan.nodes) and is_below(@of, plan.nodes, at, need)
+  }
+
+  if plan.nodes[need].state.has_started() or @of[need] < @of[at] { return }
+  came_from = @search(plan, at, need)
+  if came_from.has(need) { fail Cycle { path: path_back(came_from, need, at, plan) } }
 
   // Going by the old depths, each step is visited after all that push it down, and so only once.
+  spec was = @of
+  spec var reached = was[at]
   var moved = Set<Position>(), unvisited = Heap<(Int, Position)>()
-  unvisited.push((@of[at], at), (a, b) => a < b)
+  moved.add(at)
+  unvisited.push((@of[at], at), is_shallower)
   @of[at] = @of[need] + 1
-  while unvisited.pop((a, b) => a < b) is some((_, here)) {
-    for next in plan.dependents[here] {
+  while unvisited.pop(is_shallower) is some((_depth, here)) {
+    invariant is_heap(unvisited.items(), is_shallower) and @of[at] > was[need]
+    invariant is_pushed(was, @of, moved, unvisited.items(), reached, plan.nodes)
+    invariant every step in moved { came_from.has(step) or was[step] > was[need] }
+    invariant every step in 0..was.size {
+      is_above_dependents(@of, plan, step) or unvisited.items().has((was[step], step))
+    }
+
+    spec reached = _depth
+    for k, next in plan.dependents[here] {
+      invariant is_heap(unvisited.items(), is_shallower) and @of[at] > was[need]
+      invariant is_pushed(was, @of, moved, unvisited.items(), reached, plan.nodes)
+        and moved.has(here)
+      invariant every step in moved { came_from.has(step) or was[step] > was[need] }
+      invariant every step in 0..was.size {
+        step == here
+          or is_above_dependents(@of, plan, step)
+          or unvisited.items().has((was[step], step))
+      }
+
+      invariant every j in 0..k { @of[plan.dependents[here][j]] > @of[here] }
+
+      prove was[next] > was[here]
       if @of[next] > @of[here] { continue }
-      if moved.add(next) { unvisited.push((@of[next], next), (a, b) => a < b) }
+      if moved.add(next) { unvisited.push((@of[next], next), is_shallower) }
       @of[next] = @of[here] + 1
     }
   }
 }
 
-fn Depths.is_out_of_order(self, plan: Plan, at: Position, need: Position) -> Bool {
-  not plan.nodes[need].state.has_started() and @of[need] >= @of[at]
+fn is_shallower(a: (Int, Position), b: (Int, Position)) -> Bool { a < b }
+
+// Only the moved steps have gone deeper, and those that were deeper than `reached` are still to be
+// visited.
+spec fn is_pushed(
+  was: [Int],
+  now: [Int],
+  moved: Set<Position>,
+  unvisited: [(Int, Position)],
+  reached: Int,
+  nodes: [Node],
+) -> Bool {
+  was.size == nodes.size
+    and now.size == nodes.size
+    and every step in 0..now.size {
+      now[step] >= was[step] and (moved.has(step) or now[step] == was[step])
+    }
+    and every step in moved {
+      step < nodes.size
+        and rules.is_unstarted(nodes[step].state)
+        and (was[step] <= reached or unvisited.has((was[step], step)))
+    }
+    and every entry in unvisited {
+      moved.has(entry.1) and entry.0 == was[entry.1] and entry.0 >= reached
+    }
 }
 
-fn path_back(came_from: Map<Position, Position>, end: Position) -> List<Position> {
-  var path: List<Position> = [end]
-  while came_from.get(path[path.size - 1]) is some(previous) { path.push(previous) }
+spec fn is_above_dependents(depths: [Int], plan: Plan, at: Int) -> Bool {
+  0 <= at < plan.nodes.size
+    and every next in plan.dependents[at] { is_below(depths, plan.nodes, next, at) }
+}
+
+// Looks for `goal` among the steps that need `start`, directly or not. Returns those that it
+// reached, each with the need that it was reached from. No step that's deeper than the goal can
+// lead to it.
+fn Depths.search(self, plan: Plan, start: Position, goal: Position) -> Map<Position, Position> {
+  proved require start < plan.nodes.size and goal < plan.nodes.size and @of.size == plan.nodes.size
+  claim is_tree(result, start, plan.nodes)
+  claim result.has(goal) or every here, _ in result {
+    every next in plan.dependents[here] { result.has(next) or @of[next] > @of[goal] }
+  }
+
+  var came_from = Map<Position, Position>(), unvisited: List<Position> = [start]
+  came_from[start] = start
+  while unvisited.pop() is some(here) {
+    invariant is_tree(came_from, start, plan.nodes)
+      and every step in unvisited { came_from.has(step) }
+    invariant every step, _ in came_from {
+      unvisited.has(step)
+        or every next in plan.dependents[step] { came_from.has(next) or @of[next] > @of[goal] }
+    }
+
+    if here == goal { break }
+    for k, next in plan.dependents[here] {
+      invariant is_tree(came_from, start, plan.nodes)
+        and every step in unvisited { came_from.has(step) }
+      invariant came_from.has(here)
+      invariant every step, _ in came_from {
+        step == here
+          or unvisited.has(step)
+          or every other in plan.dependents[step] { came_from.has(other) or @of[other] > @of[goal] }
+      }
+
+      invariant every j in 0..k {
+        came_from.has(plan.dependents[here][j]) or @of[plan.dependents[here][j]] > @of[goal]
+      }
+
+      if @of[next] > @of[goal] or came_from.has(next) { continue }
+      came_from[next] = here
+      unvisited.push(next)
+    }
+  }
+
+  came_from
+}
+
+spec fn is_tree(came_from: Map<Position, Position>, root: Position, nodes: [Node]) -> Bool {
+  came_from.has(root) and every step, need in came_from {
+    step < nodes.size and (step == root or (came_from.has(need) and nodes[step].needs.has(need)))
+  }
+}
+
+fn path_back(
+  came_from: Map<Position, Position>,
+  from: Position,
+  root: Position,
+  _plan: Plan,
+) -> List<Position> {
+  proved require is_tree(came_from, root, _plan.nodes) and came_from.has(from)
+  claim rules.is_path(result, from, root, _plan.nodes)
+
+  var path: List<Position> = [from], here = from
+  while here != root {
+    invariant came_from.has(here) and rules.is_path(path, from, here, _plan.nodes)
+
+    here = came_from.get(here) else panic("every step was reached from the root")
+    path.push(here)
+  }
+
   path
 }

@@ -43,6 +43,9 @@ pub type Plan {
   claim every at, node in @nodes {
     every need in node.needs { @dependents[need].has(at) }
   }
+  claim every need, dependents in @dependents {
+    every at in dependents { at < @nodes.size and @nodes[at].needs.has(need) }
+  }
   claim every id, at in @positions { at < @nodes.size and @nodes[at].step.id == id }
   claim every at, node in @nodes { @positions.get(node.step.id) == at }
 
@@ -64,6 +67,11 @@ pub spec fn Plan.state_of(self, id: StepId) -> State? {
   claim (result is none) == every node in @nodes { node.step.id != id }
 
   @nodes[try @position_of(id)].state
+}
+
+// The step `id` needs the step `needed`.
+pub spec fn Plan.has_need(self, id: StepId, needed: StepId) -> Bool {
+  @position_of(id) is some(at) and @position_of(needed) is some(need) and @nodes[at].needs.has(need)
 }
 
 pub fn Plan.find(self, id: StepId) -> Position fails Problem {

@@ -1,6 +1,6 @@
 // The spec's words, for claims to use. They're written apart from the code that they judge.
 
-import ./plan { Node }
+import ./plan { Node, Plan }
 import ./step { Input, Problem, Resources, State, Step, StepId }
 
 pub spec fn is_done(state: State) -> Bool { state is :succeeded(_) | :skipped(_) }
@@ -156,4 +156,26 @@ spec fn has_step(nodes: [Node], id: StepId) -> Bool {
 
 pub spec fn names_need(batch: [Step], id: StepId, needed: StepId) -> Bool {
   any step in batch { step.id == id and step.needs.has(needed) }
+}
+
+// The path leads from one step to the other, and each step on it needs the next.
+pub spec fn is_path(path: [Size], from: Int, to: Int, nodes: [Node]) -> Bool {
+  path.size > 0
+    and path[0] == from
+    and path[path.size - 1] == to
+    and every at in path { at < nodes.size }
+    and every i in 1..path.size { nodes[path[i - 1]].needs.has(path[i]) }
+}
+
+// The problem is something that's really wrong with making the step `id` need the step `needed`.
+pub spec fn is_bad_need(problem: Problem, id: StepId, needed: StepId, plan: Plan) -> Bool {
+  match problem {
+    :unknown_step(named) => (named == id or named == needed) and plan.state_of(named) is none
+    :already_started(named) =>
+      named == id and plan.state_of(id) is some(state) and not is_unstarted(state)
+    :cycle(ids) => ids.first() == needed
+      and ids.last() == id
+      and every i in 1..ids.size { plan.has_need(ids[i - 1], ids[i]) }
+    :duplicate_step(_) | :exceeds_limits(_) | :not_running(_) => false
+  }
 }
