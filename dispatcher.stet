@@ -1,7 +1,7 @@
 // Chooses which build step to launch next. The caller launches the processes and examines the
 // files, and this library only decides.
 
-part proofs/settled
+part proofs/graph, proofs/settled
 
 import ./core/chains { Chains }
 import ./core/depths { Depths }
@@ -41,6 +41,19 @@ pub type Dispatcher {
   claim every at, node in @plan.nodes {
     @unsettled.has(at) or is_settled(node, @plan.nodes, @chains.lengths[at], @queue.slots[at])
   }
+
+// Whatever calls were made, no step needs itself, directly or not.
+pub proof fn has_no_cycle(build: Dispatcher, path: [Position]) {
+  claim not rules.is_cycle(path, build.plan.nodes)
+
+  if rules.is_cycle(path, build.plan.nodes) {
+    prove every i in 0..path.size { level(build, path[i]) <= level(build, path[0]) } by {
+      if i > 0 { needs_are_lower(build, path[i - 1], path[i]) }
+    }
+
+    needs_are_lower(build, path[path.size - 1], path[0])
+  }
+}
 
 // Begins a build that has no steps yet. Its running steps will never take more than `limits`.
 export fn Dispatcher.new(limits: Resources) -> Dispatcher {

@@ -25,6 +25,8 @@ pub type Plan {
   pub readonly running_count: Size = 0,
   pub readonly done_count: Size = 0,
   positions: Map<StepId, Position> = Map(),
+  // For each step that has started, how many were done by then. Only proofs use this.
+  pub readonly turns: ProofOnly<List<Size>> = proof_only([]),
 }
   // **Limits.** What's free is never negative, so the running steps never take more than the
   // limits.
@@ -37,6 +39,12 @@ pub type Plan {
   claim every node in @nodes {
     node.state is :pending | :blocked or node.needs_met == node.needs.size
   }
+  // And they had their turns before it did.
+  claim @turns.size == @nodes.size
+  claim every at, node in @nodes {
+    rules.is_unstarted(node.state) or every need in node.needs { @turns[need] < @turns[at] }
+  }
+  claim every at, node in @nodes { @turns[at] + Int(node.state.is_done()) <= @done_count }
   claim @running_count == @nodes.count(node => node.state is :running)
   claim @done_count == @nodes.count(node => node.state.is_done())
   claim @dependents.size == @nodes.size
@@ -121,6 +129,7 @@ fn Plan.append(edit self, take nodes: List<Node>) {
 
   first = @nodes.size
   @dependents.grow_by(nodes.size, [])
+  @turns = proof_only(@turns + nodes.map(_ => Size(0)))
   for offset, node in nodes {
     for need in node.needs { @dependents[need].push(first + offset) }
     @positions[node.step.id] = first + offset
@@ -264,6 +273,7 @@ pub fn Plan.current_output(self, at: Position) -> Fingerprint? {
 pub fn Plan.skip(edit self, at: Position, output: Fingerprint) {
   proved require @nodes[at].is_ready()
 
+  @turns = proof_only(@turns.with_item_at(at, @done_count))
   @done_count += 1
   @nodes[at].state = :skipped(output)
 }
@@ -275,6 +285,7 @@ pub fn Plan.start(edit self, at: Position) {
   @free.processors -= taken.processors
   @free.memory -= taken.memory
   @running_count += 1
+  @turns = proof_only(@turns.with_item_at(at, @done_count))
   @nodes[at].state = :running
 }
 

@@ -167,6 +167,12 @@ pub spec fn is_path(path: [Size], from: Int, to: Int, nodes: [Node]) -> Bool {
     and every i in 1..path.size { nodes[path[i - 1]].needs.has(path[i]) }
 }
 
+// Each of these steps needs the next, and the last needs the first.
+pub spec fn is_cycle(path: [Size], nodes: [Node]) -> Bool {
+  last = path.last() else return false
+  is_path(path, path[0], last, nodes) and nodes[last].needs.has(path[0])
+}
+
 // The problem is something that's really wrong with making the step `id` need the step `needed`.
 pub spec fn is_bad_need(problem: Problem, id: StepId, needed: StepId, plan: Plan) -> Bool {
   match problem {

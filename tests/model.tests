@@ -255,10 +255,13 @@ fn Trial.damaged(edit self, batch: [Step]) -> List<Step> {
 fn Trial.try_to_add(edit self, batch: [Step]) -> Bool {
   faults = @model.faults(batch)
   grown = @model.with_steps(batch)
-  before = copy @build
   @build.add(batch) catch problem {
     expect faults.has(problem) or (problem is :cycle(ids) and grown.is_cycle(ids))
-    expect @build == before
+    for step in batch {
+      if not @model.steps.has(step.id) { expect @build.state(step.id) fails :unknown_step(_) }
+    }
+
+    @compare_states()
     return false
   }
 
