@@ -5,7 +5,7 @@ part proofs/graph, proofs/settled
 
 import ./core/chains { Chains }
 import ./core/depths { Depths }
-import ./core/plan { Node, Plan, Position }
+import ./core/plan { Node, Plan, Position, is_blocking, only_blocks }
 import ./core/queue { Queue }
 import ./core/ranking { Entry }
 import ./core/rules
@@ -35,6 +35,8 @@ pub type Dispatcher {
   claim every pub method except [report_success, report_failure] {
     rules.only_ends(old @plan.nodes, @plan.nodes, none)
   }
+  // A step is blocked just if something that it needs has failed or is blocked.
+  claim rules.blocks_the_doomed(@plan.nodes)
   claim @depths.agrees_with(@plan.nodes)
   // The queue is up to date, apart from the unsettled steps.
   claim @queue.slots.size == @plan.nodes.size and @chains.lengths.size == @plan.nodes.size
@@ -80,7 +82,6 @@ export fn Dispatcher.add(edit self, steps: [Step]) fails Problem {
     }
   }
 
-  spec before = @plan.nodes
   first = @plan.nodes.size
   added = @plan.add(steps)
   @depths.add(@plan, added)
@@ -88,11 +89,7 @@ export fn Dispatcher.add(edit self, steps: [Step]) fails Problem {
   @queue.grow_by(added.size)
   @unsettled.append(List.filled_by(added.size, offset => first + offset))
   prove every at in first..@plan.nodes.size { @unsettled[old @unsettled.size + at - first] == at }
-  prove every at, node in before {
-    @unsettled.has(at) or is_settled(node, @plan.nodes, @chains.lengths[at], @queue.slots[at])
-  } by {
-    only_needs_matter(node, before, @plan.nodes)
-  }
+  proof stays_settled(old self, @plan.nodes, @chains.lengths, @unsettled)
 }
 
 // Makes a step that hasn't started wait for another, and read its output.
@@ -119,7 +116,8 @@ export fn Dispatcher.add_need(edit self, id: StepId, needed: StepId) fails Probl
   @plan.add_need(at, need)
   @chains.add_need(@plan, at, need)
   @unsettled.push(at)
-  if @plan.nodes[need].state.is_lost() { @block([at]) }
+  if @plan.nodes[need].state.is_lost() { block(edit @plan, edit @chains, edit @unsettled, [at]) }
+  proof stays_settled(old self, @plan.nodes, @chains.lengths, @unsettled)
 }
 
 // Makes one decision. Call it again until it says to wait, or that the build is over.
@@ -136,11 +134,7 @@ export fn Dispatcher.next(edit self) -> Action {
       and rules.may_launch(before[at], before, @plan.limits)
       and @plan.nodes[at].state is :running
       and rules.only_moves(before, @plan.nodes, id)
-      and every other, node in before {
-        if rules.may_launch(node, before, @plan.limits) {
-          not rules.is_ahead(other, at, @chains.lengths)
-        }
-      }
+      and rules.goes_first(at, before, @plan.limits, @chains.lengths)
   }
 
   // The step that's skipped was ready and current.
@@ -155,11 +149,7 @@ export fn Dispatcher.next(edit self) -> Action {
 
   // Otherwise there was nothing to launch or skip.
   claim if result is :wait | :built | :failed {
-    rules.only_moves(before, @plan.nodes, none) and every node in before {
-      if rules.is_ready(node, before) {
-        not rules.is_unchanged(node, before) and not rules.fits(node, before, @plan.limits)
-      }
-    }
+    rules.only_moves(before, @plan.nodes, none) and rules.is_stalled(before, @plan.limits)
   }
 
   claim if result is :wait {
@@ -170,27 +160,69 @@ export fn Dispatcher.next(edit self) -> Action {
     every node in before { node.state is not :running }
   }
 
+  // No step is forgotten: a build only ends unbuilt if a step has failed, and then all that's
+  // left undone has failed or is blocked.
+  claim if result is :failed {
+    rules.has_failure(before) and every node in before { node.state is not :pending }
+  }
+
   claim (result is :built) == every node in before { rules.is_done(node.state) }
 
   @settle()
-  if @queue.best_within(@plan.free) is some(best) {
-    at = best.position
-    id = @plan.nodes[at].step.id
-    if @plan.current_output(at) is some(output) {
-      @skip(at, output)
-      return :skip(id)
-    }
+  spec settled = @plan.nodes
+  proof looks_the_same(before, settled, @plan.limits)
+  at = @best() else return @outcome()
+  id = @plan.nodes[at].step.id
+  prove @plan.position_of(id) == at
+  if @plan.current_output(at) is some(output) {
+    @skip(at, output)
+    return :skip(id)
+  }
 
-    @launch(at)
-    return :launch(id)
+  @launch(at)
+  :launch(id)
+}
+
+// Returns the step to skip or launch, if there is one.
+fn Dispatcher.best(self) -> Position? {
+  spec nodes = @plan.nodes
+
+  proved require @unsettled.is_empty()
+  claim if result is none { rules.is_stalled(nodes, @plan.limits) }
+  claim if result is some(at) {
+    at < nodes.size and rules.is_ready(nodes[at], nodes) and nodes[at].is_ready()
+  }
+
+  claim if result is some(at) and not rules.is_unchanged(nodes[at], nodes) {
+    rules.fits(nodes[at], nodes, @plan.limits)
+      and rules.goes_first(at, nodes, @plan.limits, @chains.lengths)
+  }
+
+  @queue.best_within(@plan.free)?.position
+}
+
+// Says how the build stands when there's nothing to skip or launch.
+fn Dispatcher.outcome(self) -> Action {
+  spec nodes = @plan.nodes
+
+  proved require rules.is_stalled(nodes, @plan.limits)
+  claim result is :wait | :built | :failed
+  claim (result is :wait) == any node in nodes { node.state is :running }
+  claim (result is :built) == every node in nodes { rules.is_done(node.state) }
+  claim if result is :failed {
+    rules.has_failure(nodes) and every node in nodes { node.state is not :pending }
   }
 
   if @plan.running_count > 0 { return :wait }
+  prove rules.processors_in_use(nodes) == 0 and rules.memory_in_use(nodes) == 0
+  proof nothing_is_forgotten(self)
   if @plan.done_count == @plan.nodes.size { :built } else { :failed }
 }
 
 fn Dispatcher.skip(edit self, at: Position, output: Fingerprint) {
   proved require @plan.nodes[at].is_ready()
+  claim is_moved(old @plan.nodes, @plan.nodes, at, :skipped(output))
+  claim @plan.position_of(@plan.nodes[at].step.id) == at
 
   @queue.remove(at)
   @plan.skip(at, output)
@@ -199,6 +231,8 @@ fn Dispatcher.skip(edit self, at: Position, output: Fingerprint) {
 
 fn Dispatcher.launch(edit self, at: Position) {
   proved require @plan.nodes[at].is_ready(), @plan.nodes[at].step.resources.fits_in(@plan.free)
+  claim is_moved(old @plan.nodes, @plan.nodes, at, :running)
+  claim @plan.position_of(@plan.nodes[at].step.id) == at and @chains.lengths == old @chains.lengths
 
   @queue.remove(at)
   @plan.start(at)
@@ -285,13 +319,25 @@ export fn Dispatcher.report_failure(edit self, id: StepId) fails Problem {
 
   at = @plan.find_running(id)
   @plan.finish(at, :failed)
-  @block(@plan.dependents[at])
+  block(edit @plan, edit @chains, edit @unsettled, @plan.dependents[at])
+  proof stays_settled(old self, @plan.nodes, @chains.lengths, @unsettled)
 }
 
-fn Dispatcher.block(edit self, doomed: [Position]) {
-  blocked = @plan.block(doomed)
-  @chains.remove(@plan, blocked)
-  @unsettled.extend(blocked)
+// This isn't a method, since a Dispatcher's claims don't hold until it has run.
+fn block(edit plan: Plan, edit chains: Chains, edit unsettled: List<Position>, doomed: [Position]) {
+  proved require is_blocking(plan.nodes, doomed)
+  claim rules.blocks_the_doomed(plan.nodes) and only_blocks(old plan.nodes, plan.nodes)
+  claim plan.limits == old plan.limits and chains.lengths.size == old chains.lengths.size
+  claim every at in old unsettled { unsettled.has(at) }
+  claim every at, length in chains.lengths {
+    unsettled.has(at) or length == (old chains.lengths)[at]
+  }
+
+  claim every at, node in plan.nodes { unsettled.has(at) or node == (old plan.nodes)[at] }
+
+  blocked = plan.block(doomed)
+  chains.remove(plan, blocked)
+  unsettled.extend(blocked)
 }
 
 // Returns how far a step has got.

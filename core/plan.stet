@@ -89,6 +89,7 @@ pub fn Plan.find(self, id: StepId) -> Position fails Problem {
 // Adds all of the steps, or none. They may need each other, and steps that were added before.
 // Returns their positions, with each after all that it needs.
 pub fn Plan.add(edit self, steps: [Step]) -> List<Position> fails Problem {
+  proved require rules.blocks_the_doomed(@nodes)
   claim if fails { identical(self, old self) }
   claim if succeeds {
     @nodes.size == old @nodes.size + steps.size and (old @nodes).is_prefix_of(@nodes)
@@ -99,7 +100,7 @@ pub fn Plan.add(edit self, steps: [Step]) -> List<Position> fails Problem {
   }
 
   claim if fails problem { rules.is_bad_batch(problem, steps, @nodes, @limits) }
-
+  claim rules.blocks_the_doomed(@nodes) and @limits == old @limits
   claim if succeeds {
     every i, step in steps {
       spec node = @nodes[old @nodes.size + i]
@@ -114,11 +115,39 @@ pub fn Plan.add(edit self, steps: [Step]) -> List<Position> fails Problem {
   }
 
   @append(nodes)
-  for at in order {
-    if @nodes[at].needs.any(need => @nodes[need].state.is_lost()) { _ = @give_up(at) }
+  @block_new(order)
+  order
+}
+
+// Blocks those of the steps just added that are doomed. `order` has each after all that it needs.
+fn Plan.block_new(edit self, order: [Position]) {
+  spec first = old @nodes.size - order.size
+
+  proved require first >= 0 and is_needs_first(order, @nodes[first..], first)
+  proved require every at in first..@nodes.size { @nodes[at].state is :pending }
+  claim only_blocks(old @nodes, @nodes) and @nodes[..first] == (old @nodes)[..first]
+  claim every at in first..@nodes.size {
+    (@nodes[at].state is :blocked) == rules.is_doomed(@nodes[at], @nodes)
   }
 
-  order
+  claim @limits == old @limits
+
+  for i, at in order {
+    invariant only_blocks(old @nodes, @nodes) and @nodes[..first] == (old @nodes)[..first]
+    invariant every j in i..order.size { @nodes[order[j]].state is :pending }
+    invariant every j in 0..i {
+      (@nodes[order[j]].state is :blocked) == rules.is_doomed(@nodes[order[j]], @nodes)
+    }
+
+    if @nodes[at].needs.any(need => @nodes[need].state.is_lost()) { _ = @give_up(at) }
+  }
+}
+
+// Some pending steps have been blocked, and that's all.
+pub spec fn only_blocks(before: [Node], after: [Node]) -> Bool {
+  before.size == after.size and every at, was in before {
+    after[at] == was or (was.state is :pending and after[at] == Node { ..was, state: :blocked })
+  }
 }
 
 fn Plan.append(edit self, take nodes: List<Node>) {
@@ -309,15 +338,18 @@ pub fn Plan.finish(edit self, at: Position, outcome: State) {
 
 // Gives up these steps and all that need them, directly or not. Returns those that were pending.
 pub fn Plan.block(edit self, doomed: [Position]) -> List<Position> {
-  claim @nodes.size == old @nodes.size
-  claim every at, node in @nodes {
-    spec was = (old @nodes)[at]
-    node == was
-      or (result.has(at) and was.state is :pending and node == Node { ..was, state: :blocked })
-  }
+  proved require is_blocking(@nodes, doomed)
+  claim rules.blocks_the_doomed(@nodes) and only_blocks(old @nodes, @nodes)
+  claim every at, node in @nodes { result.has(at) or node == (old @nodes)[at] }
+  claim every at in result { at < @nodes.size and @nodes[at].state is :blocked }
+  claim @limits == old @limits and @dependents == old @dependents
 
   var blocked = List<Position>(), unvisited = copy doomed
   while unvisited.pop() is some(at) {
+    invariant is_blocking(@nodes, unvisited) and only_blocks(old @nodes, @nodes)
+    invariant every other, node in @nodes { blocked.has(other) or node == (old @nodes)[other] }
+    invariant every other in blocked { other < @nodes.size and @nodes[other].state is :blocked }
+
     if @give_up(at) {
       blocked.push(at)
       unvisited.extend(@dependents[at])
@@ -325,6 +357,13 @@ pub fn Plan.block(edit self, doomed: [Position]) -> List<Position> {
   }
 
   blocked
+}
+
+// The doomed steps are just those that are blocked, and those that are listed.
+pub spec fn is_blocking(nodes: [Node], listed: [Position]) -> Bool {
+  every at in listed { at < nodes.size } and every at, node in nodes {
+    rules.is_doomed(node, nodes) == (node.state is :blocked or listed.has(at))
+  }
 }
 
 // Blocks a step if it's pending, and returns whether it was.

@@ -13,6 +13,18 @@ pub spec fn is_ready(node: Node, nodes: [Node]) -> Bool {
     and every need in node.needs { need < nodes.size and is_done(nodes[need].state) }
 }
 
+// Something that the step needs has failed or is blocked.
+pub spec fn is_doomed(node: Node, nodes: [Node]) -> Bool {
+  any need in node.needs {
+    need < nodes.size and nodes[need].state is :failed | :blocked
+  }
+}
+
+// The steps that are blocked are just those that are doomed.
+pub spec fn blocks_the_doomed(nodes: [Node]) -> Bool {
+  every node in nodes { (node.state is :blocked) == is_doomed(node, nodes) }
+}
+
 // The step would read just what its last successful run did, and that run's output is still there.
 pub spec fn is_unchanged(node: Node, nodes: [Node]) -> Bool {
   last = node.step.last_run else return false
@@ -55,8 +67,28 @@ pub spec fn may_launch(node: Node, nodes: [Node], limits: Resources) -> Bool {
   is_ready(node, nodes) and fits(node, nodes, limits) and not is_unchanged(node, nodes)
 }
 
+// There's nothing to skip or launch.
+pub spec fn is_stalled(nodes: [Node], limits: Resources) -> Bool {
+  every node in nodes {
+    if is_ready(node, nodes) {
+      not is_unchanged(node, nodes) and not fits(node, nodes, limits)
+    }
+  }
+}
+
+pub spec fn has_failure(nodes: [Node]) -> Bool {
+  any node in nodes { node.state is :failed }
+}
+
+// No step that could be launched is ahead of this one.
+pub spec fn goes_first(at: Int, nodes: [Node], limits: Resources, chains: [Int]) -> Bool {
+  every other, node in nodes {
+    if may_launch(node, nodes, limits) { not is_ahead(other, at, chains) }
+  }
+}
+
 // Step `a` heads a longer chain than step `b`, or an equal one and was added first.
-pub spec fn is_ahead(a: Int, b: Int, chains: [Int]) -> Bool {
+spec fn is_ahead(a: Int, b: Int, chains: [Int]) -> Bool {
   0 <= a < chains.size
     and 0 <= b < chains.size
     and (chains[a] > chains[b] or (chains[a] == chains[b] and a < b))

@@ -26,3 +26,43 @@ proof fn only_needs_matter(node: Node, before: [Node], after: [Node]) {
   claim rules.is_ready(node, before) == rules.is_ready(node, after)
   claim rules.is_unchanged(node, before) == rules.is_unchanged(node, after)
 }
+
+// While no step's output changes, only the steps that do change have to be listed as unsettled.
+proof fn stays_settled(was: Dispatcher, nodes: [Node], lengths: [Int], unsettled: [Position]) {
+  spec before = was.plan.nodes
+
+  require before.size <= nodes.size and lengths.size == nodes.size
+  require every at in was.unsettled { unsettled.has(at) }
+  require every at, node in before {
+    node.step == nodes[at].step and node.state.output() == nodes[at].state.output()
+  }
+
+  require every at, node in before {
+    unsettled.has(at)
+      or (node == nodes[at] and lengths[at] == was.chains.lengths[at])
+      or (node.state is not :pending and nodes[at].state is not :pending)
+  }
+
+  claim every at in 0..before.size {
+    unsettled.has(at) or is_settled(nodes[at], nodes, lengths[at], was.queue.slots[at])
+  } by {
+    only_needs_matter(before[at], before, nodes)
+  }
+}
+
+// Settling the queue changes nothing that a decision depends on.
+proof fn looks_the_same(before: [Node], after: [Node], limits: Resources) {
+  require rules.only_moves(before, after, none) and rules.only_advances(before, after)
+  claim every at, was in before {
+    rules.is_ready(was, before) == rules.is_ready(after[at], after)
+      and rules.is_unchanged(was, before) == rules.is_unchanged(after[at], after)
+      and rules.fits(was, before, limits) == rules.fits(after[at], after, limits)
+  }
+
+  claim rules.is_stalled(before, limits) == rules.is_stalled(after, limits)
+}
+
+// The step at `at` has taken this state, and that's the only change.
+spec fn is_moved(before: [Node], after: [Node], at: Position, state: State) -> Bool {
+  at < before.size and after == before.with_item_at(at, Node { ..before[at], state })
+}
