@@ -37,7 +37,7 @@ pub type Dispatcher {
   }
   // A step is blocked just if something that it needs has failed or is blocked.
   claim rules.blocks_the_doomed(@plan.nodes)
-  claim @depths.agrees_with(@plan.nodes)
+  claim @depths.agrees_with(@plan.nodes) and @chains.agrees_with(@plan)
   // The queue is up to date, apart from the unsettled steps.
   claim @queue.slots.size == @plan.nodes.size and @chains.lengths.size == @plan.nodes.size
   claim every at, node in @plan.nodes {
@@ -85,7 +85,7 @@ export fn Dispatcher.add(edit self, steps: [Step]) fails Problem {
   first = @plan.nodes.size
   added = @plan.add(steps)
   @depths.add(@plan, added)
-  @chains.add(@plan, added)
+  @chains.add(@plan, added, proof_only(old @plan))
   @queue.grow_by(added.size)
   @unsettled.append(List.filled_by(added.size, offset => first + offset))
   prove every at in first..@plan.nodes.size { @unsettled[old @unsettled.size + at - first] == at }
@@ -114,7 +114,7 @@ export fn Dispatcher.add_need(edit self, id: StepId, needed: StepId) fails Probl
   }
 
   @plan.add_need(at, need)
-  @chains.add_need(@plan, at, need)
+  @chains.add_need(@plan, at, need, proof_only(old @plan))
   @unsettled.push(at)
   if @plan.nodes[need].state.is_lost() { block(edit @plan, edit @chains, edit @unsettled, [at]) }
   proof stays_settled(old self, @plan.nodes, @chains.lengths, @unsettled)
@@ -136,6 +136,8 @@ export fn Dispatcher.next(edit self) -> Action {
       and rules.only_moves(before, @plan.nodes, id)
       and rules.goes_first(at, before, @plan.limits, @chains.lengths)
   }
+
+  claim if result is :launch(_) { rules.are_chains(@chains.lengths, before) }
 
   // The step that's skipped was ready and current.
   claim if result is :skip(id) {
@@ -240,7 +242,7 @@ fn Dispatcher.launch(edit self, at: Position) {
 
 // Brings the queue up to date with all that has been added and reported.
 fn Dispatcher.settle(edit self) {
-  claim @unsettled.is_empty()
+  claim @unsettled.is_empty() and rules.are_chains(@chains.lengths, @plan.nodes)
   claim rules.only_moves(old @plan.nodes, @plan.nodes, none)
 
   @unsettled.append(@chains.refresh(@plan, @depths))
@@ -325,9 +327,9 @@ export fn Dispatcher.report_failure(edit self, id: StepId) fails Problem {
 
 // This isn't a method, since a Dispatcher's claims don't hold until it has run.
 fn block(edit plan: Plan, edit chains: Chains, edit unsettled: List<Position>, doomed: [Position]) {
-  proved require is_blocking(plan.nodes, doomed)
+  proved require is_blocking(plan.nodes, doomed) and chains.agrees_with(plan)
   claim rules.blocks_the_doomed(plan.nodes) and only_blocks(old plan.nodes, plan.nodes)
-  claim plan.limits == old plan.limits and chains.lengths.size == old chains.lengths.size
+  claim plan.limits == old plan.limits and chains.agrees_with(plan)
   claim every at in old unsettled { unsettled.has(at) }
   claim every at, length in chains.lengths {
     unsettled.has(at) or length == (old chains.lengths)[at]

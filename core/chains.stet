@@ -4,8 +4,12 @@
 // A change to the graph only marks the steps that it directly affects. `refresh` then carries all
 // the changes upstream at once, and only as far as they make a difference.
 
+part chains_proof
+
 import ./depths { Depths }
-import ./plan { Plan, Position }
+import ./order { is_needs_first }
+import ./plan { Node, Plan, Position, only_appends }
+import ./rules
 
 pub type Chains {
   // In milliseconds. A blocked step's is 0, and one that has started is no longer kept up.
@@ -16,81 +20,205 @@ pub type Chains {
   ties: List<Int> = [],
   stale: Set<Position> = Set(),  // Steps whose lengths may not agree with their dependents'.
 }
+  claim @ties.size == @lengths.size and every length in @lengths { length >= 0 }
+  claim every at in @stale { at < @lengths.size }
+
+// Each length is right, given those of the step's dependents, or else is known to be stale.
+pub spec fn Chains.agrees_with(self, plan: Plan) -> Bool { @agrees_but_for(plan, []) }
+
+// The same, but that these steps were just blocked, and may still have lengths.
+pub spec fn Chains.agrees_but_for(self, plan: Plan, blocked: [Position]) -> Bool {
+  @lengths.size == plan.nodes.size and every at, node in plan.nodes {
+    @accounts_for(plan, at) and (node.state is not :blocked or @lengths[at] == 0 or blocked.has(at))
+  }
+}
 
 pub fn Chains.new() -> Chains { Chains {} }
 
 // Measures the steps that were just added. `added` has each after all that it needs.
-pub fn Chains.add(edit self, plan: Plan, added: [Position]) {
-  proved require every at in added { at >= @lengths.size }
-  claim @lengths.size == old @lengths.size + added.size
-  claim (old @lengths).is_prefix_of(@lengths)
+pub fn Chains.add(edit self, plan: Plan, added: [Position], _before: ProofOnly<Plan>) {
+  proved require @agrees_with(_before) and only_appends(_before, plan)
+  proved require is_needs_first(added, plan.nodes[@lengths.size..], @lengths.size)
+  claim @agrees_with(plan) and (old @lengths).is_prefix_of(@lengths)
 
   first = @lengths.size
   @lengths.grow_by(added.size, 0)
   @ties.grow_by(added.size, 0)
-  for at in reverse added {
-    if plan.nodes[at].state is not :pending { continue }
-    @measure(plan, at)
-    for need in plan.nodes[at].needs {
-      if need < first { @add_need(plan, at, need) }
+  prove every at in 0..first { @accounts_for(plan, at) } by {
+    if plan.nodes[at].state is :pending and not @stale.has(at) {
+      idle_dependents_change_nothing(
+        (old self).tail(_before, at),
+        plan.dependents[at],
+        old @lengths,
+        @lengths,
+      )
     }
+  }
+
+  for i, at in reverse added {
+    invariant @lengths.size == plan.nodes.size and (old @lengths).is_prefix_of(@lengths)
+    invariant every earlier in 0..first { @accounts_for(plan, earlier) }
+    invariant every j in i..added.size { @accounts_for(plan, added[j]) }
+    invariant every other, node in plan.nodes { node.state is not :blocked or @lengths[other] == 0 }
+
+    // The new steps that it needs are still to be measured, so only older ones have to be told.
+    if plan.nodes[at].state is :pending { _ = @measure(plan, at, first) }
   }
 }
 
 // Takes note that `at` has come to need `need`.
-pub fn Chains.add_need(edit self, plan: Plan, at: Position, need: Position) {
+pub fn Chains.add_need(
+  edit self,
+  plan: Plan,
+  at: Position,
+  need: Position,
+  _before: ProofOnly<Plan>,
+) {
+  proved require @agrees_with(_before) and at < plan.nodes.size and need < plan.nodes.size
+  proved require plan.nodes.size == _before.nodes.size and every other, node in plan.nodes {
+    node.step == _before.nodes[other].step and node.state == _before.nodes[other].state
+  }
+
+  proved require plan.dependents
+    == _before.dependents.with_item_at(need, _before.dependents[need] + [at])
+  claim @agrees_with(plan) and @lengths == old @lengths
+
+  proof one_more_dependent(_before.dependents[need], at, @lengths, @tail(plan, need).longest)
   _ = @note_change(plan, need, 0, @lengths[at])
 }
 
 // Takes steps that were just blocked out of the chains that led to them.
 pub fn Chains.remove(edit self, plan: Plan, blocked: [Position]) {
-  claim @lengths.size == old @lengths.size
+  proved require @agrees_but_for(plan, blocked)
+  proved require every at in blocked { at < plan.nodes.size and plan.nodes[at].state is :blocked }
+  claim @agrees_with(plan)
   claim every at, length in @lengths { blocked.has(at) or length == (old @lengths)[at] }
 
-  for at in blocked {
-    was = replace(edit @lengths[at], 0)
-    for need in plan.nodes[at].needs { _ = @note_change(plan, need, was, 0) }
+  for i, at in blocked {
+    invariant @agrees_but_for(plan, blocked[i..])
+    invariant every other, length in @lengths {
+      blocked.has(other) or length == (old @lengths)[other]
+    }
+
+    _ = @record(plan, at, 0, 0, plan.nodes.size)
   }
 }
 
 // Brings every length up to date, and returns the steps whose lengths changed.
 pub fn Chains.refresh(edit self, plan: Plan, depths: Depths) -> List<Position> {
-  claim @lengths.size == old @lengths.size
+  proved require @agrees_with(plan) and depths.of.size == plan.nodes.size
+  claim @agrees_with(plan) and rules.are_chains(@lengths, plan.nodes)
   claim every at, length in @lengths { result.has(at) or length == (old @lengths)[at] }
 
   var changed = List<Position>()
-  if @stale.is_empty() { return changed }
+  if not @stale.is_empty() {
+    // The deepest go first, so that a step is measured once, after all that need it.
+    var unmeasured = Heap.of(@stale.keys().map(at => (depths.of[at], at)), (a, b) => a > b)
+    while unmeasured.pop((a, b) => a > b) is some((_, at)) {
+      invariant @agrees_with(plan)
+      invariant every entry in unmeasured.items() { entry.1 < plan.nodes.size }
+      invariant every other in @stale { unmeasured.items().has((depths.of[other], other)) }
+      invariant every other, length in @lengths {
+        changed.has(other) or length == (old @lengths)[other]
+      }
 
-  // The deepest go first, so that a step is measured once, after all that need it.
-  var unmeasured = Heap.of(@stale.keys().map(at => (depths.of[at], at)), (a, b) => a > b)
-  while unmeasured.pop((a, b) => a > b) is some((_, at)) {
-    _ = @stale.swap_remove(at)
-    if plan.nodes[at].state is not :pending { continue }
-    was = @lengths[at]
-    @measure(plan, at)
-    now = @lengths[at]
-    if now == was { continue }
+      _ = @stale.swap_remove(at)
+      if plan.nodes[at].state is not :pending { continue }
+      was = @lengths[at]
+      made_stale = @measure(plan, at, plan.nodes.size)
+      if @lengths[at] != was { changed.push(at) }
+      for k, need in made_stale {
+        invariant every entry in unmeasured.items() { entry.1 < plan.nodes.size }
+        invariant every other in @stale {
+          made_stale[k..].has(other) or unmeasured.items().has((depths.of[other], other))
+        }
 
-    changed.push(at)
-    for need in plan.nodes[at].needs {
-      if @note_change(plan, need, was, now) {
         unmeasured.push((depths.of[need], need), (a, b) => a > b)
       }
     }
   }
 
+  proof fresh_lengths_are_chains(self, plan)
   changed
 }
 
-fn Chains.measure(edit self, plan: Plan, at: Position) {
+// Works out a pending step's length from its dependents', and records it.
+fn Chains.measure(edit self, plan: Plan, at: Position, end: Position) -> List<Position> {
+  proved require @lengths.size == plan.nodes.size and at < plan.nodes.size
+  claim @has_recorded(old self, plan, at, end, result)
+
   var longest = 0, ties = 0
-  for dependent in plan.dependents[at] {
+  for i, dependent in plan.dependents[at] {
+    invariant is_right(Tail { longest, ties, dependents: plan.dependents[at][..i] }, @lengths)
+    invariant 0 <= ties <= heads(plan.dependents[at][..i], @lengths, longest)
+
     if @lengths[dependent] > longest { (longest, ties) = (@lengths[dependent], 0) }
     if @lengths[dependent] == longest { ties += 1 }
   }
 
-  @lengths[at] = longest + plan.nodes[at].step.duration_ms
+  @record(plan, at, longest + plan.nodes[at].step.duration_ms, ties, end)
+}
+
+// Sets a step's length, and tells those of its needs whose positions are below `end`. Returns the
+// ones that this made stale.
+fn Chains.record(
+  edit self,
+  plan: Plan,
+  at: Position,
+  now: Int,
+  ties: Int,
+  end: Position,
+) -> List<Position> {
+  spec needs = plan.nodes[at].needs
+
+  proved require @lengths.size == plan.nodes.size and at < plan.nodes.size and now >= 0
+  proved require if plan.nodes[at].state is :pending {
+    is_right(
+      Tail {
+        longest: now - plan.nodes[at].step.duration_ms,
+        ties,
+        dependents: plan.dependents[at],
+      },
+      @lengths,
+    )
+  }
+
+  claim @has_recorded(old self, plan, at, end, result) and @lengths[at] == now
+
+  var made_stale = List<Position>()
+  was = replace(edit @lengths[at], now)
   @ties[at] = ties
+  prove every other in 0..plan.nodes.size {
+    if other == at or (old self).accounts_for(plan, other) {
+      @awaits(plan, other, was, now, needs.count_of(other))
+    }
+  } by {
+    if plan.nodes[other].state is :pending and not @stale.has(other) {
+      after_a_change(@tail(plan, other), old @lengths, at, now)
+    }
+  }
+
+  if now == was { return made_stale }
+  spec changed = self
+  for k, need in plan.nodes[at].needs {
+    invariant @lengths == changed.lengths
+    invariant every other in @stale { (old @stale).has(other) or made_stale.has(other) }
+    invariant every other in made_stale { other < plan.nodes.size }
+    invariant every other in 0..plan.nodes.size {
+      if (other == at or (old self).accounts_for(plan, other))
+          and (other < end or not needs.has(other)) {
+        @awaits(plan, other, was, now, needs[k..].count_of(other))
+      }
+    }
+
+    prove every other in 0..plan.nodes.size {
+      needs[k..].count_of(other) == needs[k + 1..].count_of(other) + Int(other == need)
+    }
+
+    if need < end and @note_change(plan, need, was, now) { made_stale.push(need) }
+  }
+
+  made_stale
 }
 
 // The chain of one of this step's dependents has changed its length. That only matters if it's now

@@ -54,6 +54,10 @@ pub type Plan {
   claim every need, dependents in @dependents {
     every at in dependents { at < @nodes.size and @nodes[at].needs.has(need) }
   }
+  // A need that's repeated is listed as often among the dependents.
+  claim every need, dependents in @dependents {
+    every at, node in @nodes { dependents.count_of(at) == node.needs.count_of(need) }
+  }
   claim every id, at in @positions { at < @nodes.size and @nodes[at].step.id == id }
   claim every at, node in @nodes { @positions.get(node.step.id) == at }
 
@@ -100,7 +104,7 @@ pub fn Plan.add(edit self, steps: [Step]) -> List<Position> fails Problem {
   }
 
   claim if fails problem { rules.is_bad_batch(problem, steps, @nodes, @limits) }
-  claim rules.blocks_the_doomed(@nodes) and @limits == old @limits
+  claim rules.blocks_the_doomed(@nodes) and @limits == old @limits and only_appends(old self, self)
   claim if succeeds {
     every i, step in steps {
       spec node = @nodes[old @nodes.size + i]
@@ -119,6 +123,15 @@ pub fn Plan.add(edit self, steps: [Step]) -> List<Position> fails Problem {
   order
 }
 
+// The old steps are as they were, but that new ones may need them.
+pub spec fn only_appends(before: Plan, after: Plan) -> Bool {
+  before.nodes.is_prefix_of(after.nodes) and every at, was in before.dependents {
+    was.is_prefix_of(after.dependents[at]) and every i in was.size..after.dependents[at].size {
+      after.dependents[at][i] >= before.nodes.size
+    }
+  }
+}
+
 // Blocks those of the steps just added that are doomed. `order` has each after all that it needs.
 fn Plan.block_new(edit self, order: [Position]) {
   spec first = old @nodes.size - order.size
@@ -130,7 +143,7 @@ fn Plan.block_new(edit self, order: [Position]) {
     (@nodes[at].state is :blocked) == rules.is_doomed(@nodes[at], @nodes)
   }
 
-  claim @limits == old @limits
+  claim @limits == old @limits and @dependents == old @dependents
 
   for i, at in order {
     invariant only_blocks(old @nodes, @nodes) and @nodes[..first] == (old @nodes)[..first]
@@ -154,17 +167,50 @@ fn Plan.append(edit self, take nodes: List<Node>) {
   proved require every node in nodes { is_fresh(node, @nodes.size + nodes.size) }
   proved require every node in nodes { rules.is_within(node.step.resources, @limits) }
   proved require has_new_ids(nodes.map(node => node.step), @positions)
-  claim @nodes == old @nodes + old nodes and @limits == old @limits
+  claim @nodes == old @nodes + old nodes and @limits == old @limits and only_appends(old self, self)
 
   first = @nodes.size
   @dependents.grow_by(nodes.size, [])
   @turns = proof_only(@turns + nodes.map(_ => Size(0)))
   for offset, node in nodes {
-    for need in node.needs { @dependents[need].push(first + offset) }
+    invariant @dependents.size == first + nodes.size
+    invariant every need, dependents in @dependents {
+      every at in 0..first { dependents.count_of(at) == @nodes[at].needs.count_of(need) }
+        and every i, other in nodes {
+          dependents.count_of(first + i) == if i < offset { other.needs.count_of(need) } else { 0 }
+        }
+    }
+
+    link(edit @dependents, first + offset, node.needs)
     @positions[node.step.id] = first + offset
   }
 
   @nodes.append(nodes)
+}
+
+// Lists a step among the dependents of each of its needs.
+fn link(edit dependents: List<List<Position>>, at: Position, needs: [Position]) {
+  claim dependents.size == old dependents.size
+  claim every need, was in old dependents {
+    is_linked(was, dependents[need], at, needs.count_of(need))
+  }
+
+  for i, need in needs {
+    invariant dependents.size == old dependents.size
+    invariant every other, was in old dependents {
+      is_linked(was, dependents[other], at, needs[..i].count_of(other))
+    }
+
+    dependents[need].push(at)
+  }
+}
+
+spec fn is_linked(was: [Position], now: [Position], at: Position, times: Int) -> Bool {
+  was.is_prefix_of(now)
+    and every i in was.size..now.size { now[i] == at }
+    and every other: Position {
+      now.count_of(other) == was.count_of(other) + if other == at { times } else { 0 }
+    }
 }
 
 spec fn has_new_ids(steps: [Step], known: Map<StepId, Position>) -> Bool {

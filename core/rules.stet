@@ -80,6 +80,28 @@ pub spec fn has_failure(nodes: [Node]) -> Bool {
   any node in nodes { node.state is :failed }
 }
 
+// Each pending step's length is that of the longest remaining chain that it heads.
+pub spec fn are_chains(lengths: [Int], nodes: [Node]) -> Bool {
+  lengths.size == nodes.size and every at, node in nodes {
+    if node.state is :pending { is_chain_length(at, lengths, nodes) }
+  }
+}
+
+// The step's length is its own duration, plus the longest among the pending steps that need it.
+pub spec fn is_chain_length(at: Int, lengths: [Int], nodes: [Node]) -> Bool {
+  if not (0 <= at < nodes.size and lengths.size == nodes.size) { return false }
+  rest = lengths[at] - nodes[at].step.duration_ms
+  rest >= 0
+    and every next, node in nodes {
+      if waits_for(node, at) { lengths[next] <= rest }
+    }
+    and (rest == 0 or any next, node in nodes { waits_for(node, at) and lengths[next] == rest })
+}
+
+pub spec fn waits_for(node: Node, at: Int) -> Bool {
+  node.state is :pending and any need in node.needs { need == at }
+}
+
 // No step that could be launched is ahead of this one.
 pub spec fn goes_first(at: Int, nodes: [Node], limits: Resources, chains: [Int]) -> Bool {
   every other, node in nodes {
