@@ -1,14 +1,14 @@
 // Chooses which build step to launch next. The caller launches the processes and examines the
 // files, and this library only decides.
 
-part proofs/graph, proofs/settled
+part proofs/graph, proofs/longest, proofs/settled
 
 import ./core/chains { Chains }
 import ./core/depths { Depths }
 import ./core/plan { Node, Plan, Position, is_blocking, only_blocks }
 import ./core/queue { Queue }
 import ./core/ranking { Entry }
-import ./core/rules
+import ./core/rules { Chain }
 import ./core/step { Fingerprint, Problem, Receipt, Resources, State, Step, StepId }
 
 // What the caller should do now.
@@ -139,6 +139,11 @@ export fn Dispatcher.next(edit self) -> Action {
 
   claim if result is :launch(_) { rules.are_chains(@chains.lengths, before) }
 
+  // The same in the spec's words, about the chains themselves and not the lengths on record.
+  claim if result is :launch(id) {
+    @plan.position_of(id) is some(at) and rules.heads_the_longest(at, before, @plan.limits)
+  }
+
   // The step that's skipped was ready and current.
   claim if result is :skip(id) {
     @plan.position_of(id) is some(at)
@@ -181,6 +186,7 @@ export fn Dispatcher.next(edit self) -> Action {
     return :skip(id)
   }
 
+  proof first_heads_the_longest(old self, @chains.lengths, at)
   @launch(at)
   :launch(id)
 }

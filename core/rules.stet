@@ -80,6 +80,41 @@ pub spec fn has_failure(nodes: [Node]) -> Bool {
   any node in nodes { node.state is :failed }
 }
 
+// Pending steps, each of which is needed by the next.
+pub spec data Chain { steps: List<Size> }
+
+pub spec fn is_headed_by(chain: Chain, at: Int, nodes: [Node]) -> Bool {
+  chain.steps.size > 0
+    and chain.steps[0] == at
+    and every step in chain.steps { step < nodes.size and nodes[step].state is :pending }
+    and every i in 1..chain.steps.size { waits_for(nodes[chain.steps[i]], chain.steps[i - 1]) }
+}
+
+pub spec fn duration(chain: Chain, nodes: [Node]) -> Int {
+  chain.steps.sum(step => if nodes.get(step) is some(node) {
+    Int(node.step.duration_ms)
+  } else {
+    0
+  })
+}
+
+// The step heads a chain that's as long as any that's headed by a step that could be launched.
+pub spec fn heads_the_longest(at: Int, nodes: [Node], limits: Resources) -> Bool {
+  any longest: Chain {
+    is_headed_by(longest, at, nodes) and has_no_longer(duration(longest, nodes), nodes, limits)
+  }
+}
+
+pub spec fn has_no_longer(length: Int, nodes: [Node], limits: Resources) -> Bool {
+  every other, node in nodes {
+    every rival: Chain {
+      if may_launch(node, nodes, limits) and is_headed_by(rival, other, nodes) {
+        duration(rival, nodes) <= length
+      }
+    }
+  }
+}
+
 // Each pending step's length is that of the longest remaining chain that it heads.
 pub spec fn are_chains(lengths: [Int], nodes: [Node]) -> Bool {
   lengths.size == nodes.size and every at, node in nodes {
