@@ -3,13 +3,17 @@
 
 part proofs/graph, proofs/longest, proofs/settled
 
+must only panic explicitly
+
 import ./core/chains { Chains }
 import ./core/depths { Depths }
 import ./core/plan { Node, Plan, Position, is_blocking, only_blocks }
 import ./core/queue { Queue }
 import ./core/ranking { Entry }
 import ./core/rules { Chain }
-import ./core/step { Fingerprint, Problem, Receipt, Resources, State, Step, StepId }
+import ./core/step {
+  Fingerprint, Problem, Receipt, Resources, State, Step, StepId, count_overflowed,
+}
 
 // What the caller should do now.
 pub type Action =
@@ -40,6 +44,7 @@ pub type Dispatcher {
   claim @depths.agrees_with(@plan.nodes) and @chains.agrees_with(@plan)
   // The queue is up to date, apart from the unsettled steps.
   claim @queue.slots.size == @plan.nodes.size and @chains.lengths.size == @plan.nodes.size
+  claim every at in @unsettled { at < @plan.nodes.size }
   claim every at, node in @plan.nodes {
     @unsettled.has(at) or is_settled(node, @plan.nodes, @chains.lengths[at], @queue.slots[at])
   }
@@ -59,6 +64,7 @@ pub proof fn has_no_cycle(build: Dispatcher, path: [Position]) {
 
 // Begins a build that has no steps yet. Its running steps will never take more than `limits`.
 export fn Dispatcher.new(limits: Resources) -> Dispatcher {
+  claim never panics
   claim result.plan.limits == limits and result.plan.nodes.is_empty()
 
   Dispatcher { plan: Plan.new(limits) }
@@ -67,6 +73,8 @@ export fn Dispatcher.new(limits: Resources) -> Dispatcher {
 // Adds all of the steps, or none. They may need each other in any order, and any step that was
 // added before. This can be called at any point in the build, even after it was over.
 export fn Dispatcher.add(edit self, steps: [Step]) fails Problem {
+  claim never panics except [count_overflowed]
+
   // A batch is only refused for a real fault, so a valid one is accepted.
   claim if fails problem {
     rules.is_bad_batch(problem, steps, @plan.nodes, @plan.limits)
@@ -98,6 +106,8 @@ export fn Dispatcher.add(edit self, steps: [Step]) fails Problem {
 // before you call `next` again, whether the step succeeded or was skipped. The steps that need it
 // can't have started by then.
 export fn Dispatcher.add_need(edit self, id: StepId, needed: StepId) fails Problem {
+  claim never panics except [count_overflowed]
+
   // A need is only refused for a real fault, so a valid one is accepted.
   claim if fails problem { rules.is_bad_need(problem, id, needed, @plan) }
   claim if fails { identical(self, old self) }
@@ -125,6 +135,7 @@ export fn Dispatcher.add_need(edit self, id: StepId, needed: StepId) fails Probl
 // It skips any ready step that's current. Otherwise, of the ready steps that fit, it launches the
 // one that heads the longest remaining chain, and in a tie, the one that was added first.
 export fn Dispatcher.next(edit self) -> Action {
+  claim never panics except [count_overflowed, "deep recursion"]
   spec before = old @plan.nodes
 
   // The step that's launched was ready, fits and isn't current, and no other such step is ahead of
@@ -270,10 +281,8 @@ fn Dispatcher.settle_one(edit self) {
 
 // A skip takes no room. It goes ahead of every launch, since it may make a better step ready.
 fn entry_for(plan: Plan, at: Position, chain: Int) -> Entry {
-  claim result.position == at
-  claim if rules.is_ready(plan.nodes[at], plan.nodes) and plan.nodes[at].is_ready() {
-    is_settled(plan.nodes[at], plan.nodes, chain, result)
-  }
+  proved require at < plan.nodes.size and plan.nodes[at].is_ready()
+  claim result.position == at and is_settled(plan.nodes[at], plan.nodes, chain, result)
 
   if plan.current_output(at) is none {
     return Entry { position: at, priority: chain, resources: plan.nodes[at].step.resources }
@@ -290,6 +299,7 @@ fn entry_for(plan: Plan, at: Position, chain: Int) -> Entry {
 // and pass it as the step's `last_run` in the next build.
 export fn Dispatcher.report_success(edit self, id: StepId, output: Fingerprint) -> Receipt
     fails Problem {
+  claim never panics
   claim succeeds == ((old @plan).state_of(id) == :running)
   claim if fails problem { rules.is_bad_report(problem, id, @plan.state_of(id)) }
   claim if fails { identical(self, old self) }
@@ -315,6 +325,7 @@ export fn Dispatcher.report_success(edit self, id: StepId, output: Fingerprint) 
 // Reports that a running step has failed, or couldn't be launched. The steps that need it are
 // blocked, and the others go on.
 export fn Dispatcher.report_failure(edit self, id: StepId) fails Problem {
+  claim never panics
   claim succeeds == ((old @plan).state_of(id) == :running)
   claim if fails problem { rules.is_bad_report(problem, id, @plan.state_of(id)) }
   claim if fails { identical(self, old self) }
@@ -337,6 +348,7 @@ fn block(edit plan: Plan, edit chains: Chains, edit unsettled: List<Position>, d
   claim rules.blocks_the_doomed(plan.nodes) and only_blocks(old plan.nodes, plan.nodes)
   claim plan.limits == old plan.limits and chains.agrees_with(plan)
   claim every at in old unsettled { unsettled.has(at) }
+  claim every at in unsettled { at < plan.nodes.size or (old unsettled).has(at) }
   claim every at, length in chains.lengths {
     unsettled.has(at) or length == (old chains.lengths)[at]
   }
@@ -350,6 +362,7 @@ fn block(edit plan: Plan, edit chains: Chains, edit unsettled: List<Position>, d
 
 // Returns how far a step has got.
 export fn Dispatcher.state(self, id: StepId) -> State fails Problem {
+  claim never panics
   claim if @plan.state_of(id) is some(state) {
     succeeds and result == state
   } else {

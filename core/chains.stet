@@ -10,6 +10,7 @@ import ./depths { Depths }
 import ./order { is_needs_first }
 import ./plan { Node, Plan, Position, only_appends }
 import ./rules
+import ./step { count_overflowed }
 
 pub type Chains {
   // In milliseconds. A blocked step's is 0, and one that has started is no longer kept up.
@@ -107,15 +108,17 @@ pub fn Chains.remove(edit self, plan: Plan, blocked: [Position]) {
 // Brings every length up to date, and returns the steps whose lengths changed.
 pub fn Chains.refresh(edit self, plan: Plan, depths: Depths) -> List<Position> {
   proved require @agrees_with(plan) and depths.of.size == plan.nodes.size
+  claim never panics except [count_overflowed]
   claim @agrees_with(plan) and rules.are_chains(@lengths, plan.nodes)
   claim every at, length in @lengths { result.has(at) or length == (old @lengths)[at] }
+  claim every at in result { at < plan.nodes.size }
 
   var changed = List<Position>()
   if not @stale.is_empty() {
     // The deepest go first, so that a step is measured once, after all that need it.
     var unmeasured = Heap.of(@stale.keys().map(at => (depths.of[at], at)), (a, b) => a > b)
     while unmeasured.pop((a, b) => a > b) is some((_, at)) {
-      invariant @agrees_with(plan)
+      invariant @agrees_with(plan) and every other in changed { other < plan.nodes.size }
       invariant every entry in unmeasured.items() { entry.1 < plan.nodes.size }
       invariant every other in @stale { unmeasured.items().has((depths.of[other], other)) }
       invariant every other, length in @lengths {
@@ -156,7 +159,8 @@ fn Chains.measure(edit self, plan: Plan, at: Position, end: Position) -> List<Po
     if @lengths[dependent] == longest { ties += 1 }
   }
 
-  @record(plan, at, longest + plan.nodes[at].step.duration_ms, ties, end)
+  length = longest.checked_add(plan.nodes[at].step.duration_ms) else count_overflowed()
+  @record(plan, at, length, ties, end)
 }
 
 // Sets a step's length, and tells those of its needs whose positions are below `end`. Returns the
@@ -225,15 +229,16 @@ fn Chains.record(
 // longer than the longest, or if it was the last of the longest. Returns whether it made the step
 // stale.
 fn Chains.note_change(edit self, plan: Plan, at: Position, was: Int, now: Int) -> Bool {
+  proved require @lengths.size == plan.nodes.size and at < plan.nodes.size
+
   if plan.nodes[at].state is not :pending or @stale.has(at) { return false }
 
   longest = @lengths[at] - plan.nodes[at].step.duration_ms
-  if now < was and was == longest {
+  has_left_longest = now < was and was == longest
+  if has_left_longest and @ties[at] > 1 {
     @ties[at] -= 1
-    if @ties[at] > 0 { return false }
-  } else if now <= longest {
     return false
   }
 
-  @stale.add(at)
+  (has_left_longest or now > longest) and @stale.add(at)
 }

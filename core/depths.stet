@@ -7,6 +7,7 @@
 import ./order { is_needs_first }
 import ./plan { Node, Plan, Position }
 import ./rules
+import ./step { count_overflowed }
 
 pub type Depths { pub readonly of: List<Int> = [] }
   claim every depth in @of { depth >= 0 }
@@ -51,7 +52,7 @@ pub fn Depths.add(edit self, plan: Plan, added: [Position]) {
 }
 
 fn depth_for(depths: [Int], plan: Plan, at: Position) -> Int {
-  proved require depths.size == plan.nodes.size
+  proved require depths.size == plan.nodes.size and at < plan.nodes.size
   claim result >= 0
   claim every need in plan.nodes[at].needs {
     if rules.is_unstarted(plan.nodes[need].state) { depths[need] < result }
@@ -59,7 +60,7 @@ fn depth_for(depths: [Int], plan: Plan, at: Position) -> Int {
 
   var depth = 0
   for need in plan.nodes[at].needs {
-    if not plan.nodes[need].state.has_started() { depth = max(depth, depths[need] + 1) }
+    if not plan.nodes[need].state.has_started() { depth = max(depth, below(depths[need])) }
   }
 
   depth
@@ -69,6 +70,7 @@ fn depth_for(depths: [Int], plan: Plan, at: Position) -> Int {
 pub fn Depths.add_need(edit self, plan: Plan, at: Position, need: Position) fails Cycle {
   proved require @agrees_with(plan.nodes), need < plan.nodes.size
   proved require at < plan.nodes.size and rules.is_unstarted(plan.nodes[at].state)
+  claim never panics except [count_overflowed]
   claim if fails { identical(self, old self) }
   claim if fails cycle { rules.is_path(cycle.path, need, at, plan.nodes) }
   claim if succeeds {
@@ -85,7 +87,7 @@ pub fn Depths.add_need(edit self, plan: Plan, at: Position, need: Position) fail
   var moved = Set<Position>(), unvisited = Heap<(Int, Position)>()
   moved.add(at)
   unvisited.push((@of[at], at), is_shallower)
-  @of[at] = @of[need] + 1
+  @of[at] = below(@of[need])
   while unvisited.pop(is_shallower) is some((_depth, here)) {
     invariant is_heap(unvisited.items(), is_shallower) and @of[at] > was[need]
     invariant is_pushed(was, @of, moved, unvisited.items(), reached, plan.nodes)
@@ -111,10 +113,12 @@ pub fn Depths.add_need(edit self, plan: Plan, at: Position, need: Position) fail
       prove was[next] > was[here]
       if @of[next] > @of[here] { continue }
       if moved.add(next) { unvisited.push((@of[next], next), is_shallower) }
-      @of[next] = @of[here] + 1
+      @of[next] = below(@of[here])
     }
   }
 }
+
+fn below(depth: Int) -> Int { depth.checked_add(1) else count_overflowed() }
 
 fn is_shallower(a: (Int, Position), b: (Int, Position)) -> Bool { a < b }
 

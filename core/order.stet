@@ -46,6 +46,7 @@ type Search {
   path: List<Size> = [],
   order: List<Position> = [],
 }
+  claim @first + @marks.size <= Size.largest()
   claim every i, offset in @path { @marks.get(offset) == :on_path(i) }
   claim every i, at in @order { @marks.get(at - @first) == :ordered(i) }
   claim every offset, mark in @marks {
@@ -60,6 +61,11 @@ type Search {
 // Returns the positions of new nodes, which start at `first`, with each after all that it needs.
 // No older step needs a new one, so a cycle can only be among the new ones.
 pub fn needs_first(nodes: [Node], first: Position) -> List<Position> fails Cycle {
+  proved require first + nodes.size <= Size.largest()
+  proved require every node in nodes {
+    every need in node.needs { need < first + nodes.size }
+  }
+
   claim if succeeds { is_needs_first(result, nodes, first) }
   claim if fails cycle { is_cycle(cycle.offsets, nodes, first) }
 

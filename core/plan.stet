@@ -94,6 +94,7 @@ pub fn Plan.find(self, id: StepId) -> Position fails Problem {
 // Returns their positions, with each after all that it needs.
 pub fn Plan.add(edit self, steps: [Step]) -> List<Position> fails Problem {
   proved require rules.blocks_the_doomed(@nodes)
+  claim never panics
   claim if fails { identical(self, old self) }
   claim if succeeds {
     @nodes.size == old @nodes.size + steps.size and (old @nodes).is_prefix_of(@nodes)
@@ -190,6 +191,7 @@ fn Plan.append(edit self, take nodes: List<Node>) {
 
 // Lists a step among the dependents of each of its needs.
 fn link(edit dependents: List<List<Position>>, at: Position, needs: [Position]) {
+  proved require every need in needs { need < dependents.size }
   claim dependents.size == old dependents.size
   claim every need, was in old dependents {
     is_linked(was, dependents[need], at, needs.count_of(need))
@@ -308,6 +310,7 @@ pub fn Plan.add_need(edit self, at: Position, need: Position) {
 
 // Takes note of the needs that have finished since this was last called for the step.
 pub fn Plan.catch_up(edit self, at: Position) {
+  proved require at < @nodes.size
   claim @nodes[at].is_ready() == rules.is_ready(@nodes[at], @nodes)
   claim @nodes
     == (old @nodes).with_item_at(at, Node { ..(old @nodes)[at], needs_met: @nodes[at].needs_met })
@@ -322,6 +325,9 @@ pub fn Node.is_ready(self) -> Bool { @state is :pending and @needs_met == @needs
 
 // The outputs of a step's needs, which all have to be done.
 pub fn Plan.inputs(self, at: Position) -> List<Input> {
+  proved require at < @nodes.size
+    and every need in @nodes[at].needs { rules.is_done(@nodes[need].state) }
+
   @nodes[at].needs.map(need => Input {
     step: @nodes[need].step.id,
     output: @nodes[need].state.output() else panic("a step's needs are done before it's looked at"),
@@ -330,10 +336,8 @@ pub fn Plan.inputs(self, at: Position) -> List<Input> {
 
 // Returns a ready step's output if running it again would change nothing.
 pub fn Plan.current_output(self, at: Position) -> Fingerprint? {
-  claim if rules.is_ready(@nodes[at], @nodes) {
-    (result is not none) == rules.is_unchanged(@nodes[at], @nodes)
-  }
-
+  proved require at < @nodes.size and rules.is_ready(@nodes[at], @nodes)
+  claim (result is not none) == rules.is_unchanged(@nodes[at], @nodes)
   claim if result is some(output) { @nodes[at].step.output_on_disk == output }
 
   step = @nodes[at].step
@@ -414,6 +418,8 @@ pub spec fn is_blocking(nodes: [Node], listed: [Position]) -> Bool {
 
 // Blocks a step if it's pending, and returns whether it was.
 fn Plan.give_up(edit self, at: Position) -> Bool {
+  proved require at < @nodes.size
+
   if @nodes[at].state is not :pending { return false }
   @nodes[at].state = :blocked
   true

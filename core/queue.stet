@@ -34,6 +34,7 @@ pub fn Queue.grow_by(edit self, count: Size) { @slots.grow_by(count, none) }
 
 // Adds a step, or replaces its entry.
 pub fn Queue.put(edit self, entry: Entry) {
+  proved require entry.position < @slots.size
   claim @slots == (old @slots).with_item_at(entry.position, entry)
 
   @remove(entry.position)
@@ -43,6 +44,7 @@ pub fn Queue.put(edit self, entry: Entry) {
 
 // Removes a step, if it's here.
 pub fn Queue.remove(edit self, position: Size) {
+  proved require position < @slots.size
   claim @slots == (old @slots).with_item_at(position, none)
 
   entry = @slots[position].take() else return
