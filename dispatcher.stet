@@ -64,6 +64,7 @@ pub proof fn has_no_cycle(build: Dispatcher, path: [Position]) {
 
 // Begins a build that has no steps yet. Its running steps will never take more than `limits`.
 export fn Dispatcher.new(limits: Resources) -> Dispatcher {
+  claim terminates
   claim never panics
   claim result.plan.limits == limits and result.plan.nodes.is_empty()
 
@@ -73,6 +74,7 @@ export fn Dispatcher.new(limits: Resources) -> Dispatcher {
 // Adds all of the steps, or none. They may need each other in any order, and any step that was
 // added before. This can be called at any point in the build, even after it was over.
 export fn Dispatcher.add(edit self, steps: [Step]) fails Problem {
+  claim terminates
   claim never panics except [count_overflowed]
 
   // A batch is only refused for a real fault, so a valid one is accepted.
@@ -106,6 +108,7 @@ export fn Dispatcher.add(edit self, steps: [Step]) fails Problem {
 // before you call `next` again, whether the step succeeded or was skipped. The steps that need it
 // can't have started by then.
 export fn Dispatcher.add_need(edit self, id: StepId, needed: StepId) fails Problem {
+  claim terminates
   claim never panics except [count_overflowed]
 
   // A need is only refused for a real fault, so a valid one is accepted.
@@ -135,6 +138,7 @@ export fn Dispatcher.add_need(edit self, id: StepId, needed: StepId) fails Probl
 // It skips any ready step that's current. Otherwise, of the ready steps that fit, it launches the
 // one that heads the longest remaining chain, and in a tie, the one that was added first.
 export fn Dispatcher.next(edit self) -> Action {
+  claim terminates
   claim never panics except [count_overflowed, "deep recursion"]
   spec before = old @plan.nodes
 
@@ -266,10 +270,16 @@ fn Dispatcher.settle(edit self) {
 
   // A step is listed once for each need that was added or met, and settling it may read them all.
   @unsettled = Set.of(@unsettled).keys()
-  while not @unsettled.is_empty() { @settle_one() }
+  while not @unsettled.is_empty() {
+    decreases @unsettled.size
+
+    @settle_one()
+  }
 }
 
 fn Dispatcher.settle_one(edit self) {
+  claim @unsettled.size == max(old @unsettled.size - 1, 0)
+
   at = @unsettled.pop() else return
   @plan.catch_up(at)
   if @plan.nodes[at].is_ready() {
@@ -299,6 +309,7 @@ fn entry_for(plan: Plan, at: Position, chain: Int) -> Entry {
 // and pass it as the step's `last_run` in the next build.
 export fn Dispatcher.report_success(edit self, id: StepId, output: Fingerprint) -> Receipt
     fails Problem {
+  claim terminates
   claim never panics
   claim succeeds == ((old @plan).state_of(id) == :running)
   claim if fails problem { rules.is_bad_report(problem, id, @plan.state_of(id)) }
@@ -325,6 +336,7 @@ export fn Dispatcher.report_success(edit self, id: StepId, output: Fingerprint) 
 // Reports that a running step has failed, or couldn't be launched. The steps that need it are
 // blocked, and the others go on.
 export fn Dispatcher.report_failure(edit self, id: StepId) fails Problem {
+  claim terminates
   claim never panics
   claim succeeds == ((old @plan).state_of(id) == :running)
   claim if fails problem { rules.is_bad_report(problem, id, @plan.state_of(id)) }
@@ -362,6 +374,7 @@ fn block(edit plan: Plan, edit chains: Chains, edit unsettled: List<Position>, d
 
 // Returns how far a step has got.
 export fn Dispatcher.state(self, id: StepId) -> State fails Problem {
+  claim terminates
   claim never panics
   claim if @plan.state_of(id) is some(state) {
     succeeds and result == state

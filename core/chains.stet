@@ -107,7 +107,8 @@ pub fn Chains.remove(edit self, plan: Plan, blocked: [Position]) {
 
 // Brings every length up to date, and returns the steps whose lengths changed.
 pub fn Chains.refresh(edit self, plan: Plan, depths: Depths) -> List<Position> {
-  proved require @agrees_with(plan) and depths.of.size == plan.nodes.size
+  proved require @agrees_with(plan) and depths.agrees_with(plan.nodes)
+  claim terminates
   claim never panics except [count_overflowed]
   claim @agrees_with(plan) and rules.are_chains(@lengths, plan.nodes)
   claim every at, length in @lengths { result.has(at) or length == (old @lengths)[at] }
@@ -116,27 +117,34 @@ pub fn Chains.refresh(edit self, plan: Plan, depths: Depths) -> List<Position> {
   var changed = List<Position>()
   if not @stale.is_empty() {
     // The deepest go first, so that a step is measured once, after all that need it.
-    var unmeasured = Heap.of(@stale.keys().map(at => (depths.of[at], at)), (a, b) => a > b)
-    while unmeasured.pop((a, b) => a > b) is some((_, at)) {
+    var unmeasured = Heap.of(@stale.keys().map(at => (depths.of[at], at)), is_deeper)
+    spec var reached = depths.of.max() else 0
+    while unmeasured.pop(is_deeper) is some((_depth, at)) {
+      decreases (reached, unmeasured.items().count(entry => entry.0 == reached))
+      invariant reached >= 0 and is_heap(unmeasured.items(), is_deeper)
       invariant @agrees_with(plan) and every other in changed { other < plan.nodes.size }
-      invariant every entry in unmeasured.items() { entry.1 < plan.nodes.size }
+      invariant are_within(unmeasured.items(), depths.of, reached)
       invariant every other in @stale { unmeasured.items().has((depths.of[other], other)) }
       invariant every other, length in @lengths {
         changed.has(other) or length == (old @lengths)[other]
       }
 
+      spec reached = _depth
+      spec as_deep = unmeasured.items().count(entry => entry.0 == reached)
       _ = @stale.swap_remove(at)
       if plan.nodes[at].state is not :pending { continue }
       was = @lengths[at]
       made_stale = @measure(plan, at, plan.nodes.size)
       if @lengths[at] != was { changed.push(at) }
       for k, need in made_stale {
-        invariant every entry in unmeasured.items() { entry.1 < plan.nodes.size }
+        invariant are_within(unmeasured.items(), depths.of, reached)
+          and is_heap(unmeasured.items(), is_deeper)
+        invariant unmeasured.items().count(entry => entry.0 == reached) == as_deep
         invariant every other in @stale {
           made_stale[k..].has(other) or unmeasured.items().has((depths.of[other], other))
         }
 
-        unmeasured.push((depths.of[need], need), (a, b) => a > b)
+        unmeasured.push((depths.of[need], need), is_deeper)
       }
     }
   }
@@ -144,6 +152,8 @@ pub fn Chains.refresh(edit self, plan: Plan, depths: Depths) -> List<Position> {
   proof fresh_lengths_are_chains(self, plan)
   changed
 }
+
+fn is_deeper(a: (Int, Position), b: (Int, Position)) -> Bool { a > b }
 
 // Works out a pending step's length from its dependents', and records it.
 fn Chains.measure(edit self, plan: Plan, at: Position, end: Position) -> List<Position> {
@@ -207,7 +217,7 @@ fn Chains.record(
   for k, need in plan.nodes[at].needs {
     invariant @lengths == changed.lengths
     invariant every other in @stale { (old @stale).has(other) or made_stale.has(other) }
-    invariant every other in made_stale { other < plan.nodes.size }
+    invariant every other in made_stale { needs.has(other) and plan.nodes[other].state is :pending }
     invariant every other in 0..plan.nodes.size {
       if (other == at or (old self).accounts_for(plan, other))
           and (other < end or not needs.has(other)) {

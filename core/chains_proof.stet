@@ -68,13 +68,20 @@ spec fn Chains.has_recorded(
     and at < plan.nodes.size
     and @lengths == before.lengths.with_item_at(at, @lengths[at])
     and every other in @stale { before.stale.has(other) or made_stale.has(other) }
-    and every other in made_stale { other < plan.nodes.size }
+    and every other in made_stale {
+      plan.nodes[at].needs.has(other) and plan.nodes[other].state is :pending
+    }
     and every other in 0..plan.nodes.size {
       if (other == at or before.accounts_for(plan, other))
           and (other < end or not plan.nodes[at].needs.has(other)) {
         @accounts_for(plan, other)
       }
     }
+}
+
+// Each entry is a step with its depth, and none is deeper than `reached`.
+spec fn are_within(entries: [(Int, Position)], depths: [Int], reached: Int) -> Bool {
+  every entry in entries { depths.get(entry.1) == entry.0 and entry.0 <= reached }
 }
 
 proof fn after_a_change(tail: Tail, lengths: [Int], at: Position, now: Int) {

@@ -4,6 +4,8 @@
 // Most discovered needs are already shallower than the step that needs them. Those can't close a
 // cycle and change no depth, so they cost nothing, however large the graph is.
 
+part depths_proof
+
 import ./order { is_needs_first }
 import ./plan { Node, Plan, Position }
 import ./rules
@@ -70,6 +72,7 @@ fn depth_for(depths: [Int], plan: Plan, at: Position) -> Int {
 pub fn Depths.add_need(edit self, plan: Plan, at: Position, need: Position) fails Cycle {
   proved require @agrees_with(plan.nodes), need < plan.nodes.size
   proved require at < plan.nodes.size and rules.is_unstarted(plan.nodes[at].state)
+  claim terminates
   claim never panics except [count_overflowed]
   claim if fails { identical(self, old self) }
   claim if fails cycle { rules.is_path(cycle.path, need, at, plan.nodes) }
@@ -79,7 +82,7 @@ pub fn Depths.add_need(edit self, plan: Plan, at: Position, need: Position) fail
 
   if plan.nodes[need].state.has_started() or @of[need] < @of[at] { return }
   came_from = @search(plan, at, need)
-  if came_from.has(need) { fail Cycle { path: path_back(came_from, need, at, plan) } }
+  if came_from.has(need) { fail Cycle { path: @path_back(came_from, need, at, plan) } }
 
   // Going by the old depths, each step is visited after all that push it down, and so only once.
   spec was = @of
@@ -89,32 +92,35 @@ pub fn Depths.add_need(edit self, plan: Plan, at: Position, need: Position) fail
   unvisited.push((@of[at], at), is_shallower)
   @of[at] = below(@of[need])
   while unvisited.pop(is_shallower) is some((_depth, here)) {
-    invariant is_heap(unvisited.items(), is_shallower) and @of[at] > was[need]
+    decreases plan.nodes.size - moved.size + unvisited.size
     invariant is_pushed(was, @of, moved, unvisited.items(), reached, plan.nodes)
-    invariant every step in moved { came_from.has(step) or was[step] > was[need] }
-    invariant every step in 0..was.size {
-      is_above_dependents(@of, plan, step) or unvisited.items().has((was[step], step))
-    }
+    invariant is_in_order_but_for(none, was, @of, unvisited.items(), plan)
+    invariant @of[at] > was[need]
+      and every step in moved { came_from.has(step) or was[step] > was[need] }
 
     spec reached = _depth
+    spec waiting = unvisited.size - moved.size
     for k, next in plan.dependents[here] {
-      invariant is_heap(unvisited.items(), is_shallower) and @of[at] > was[need]
       invariant is_pushed(was, @of, moved, unvisited.items(), reached, plan.nodes)
-        and moved.has(here)
-      invariant every step in moved { came_from.has(step) or was[step] > was[need] }
-      invariant every step in 0..was.size {
-        step == here
-          or is_above_dependents(@of, plan, step)
-          or unvisited.items().has((was[step], step))
-      }
-
+      invariant is_in_order_but_for(here, was, @of, unvisited.items(), plan)
+      invariant @of[at] > was[need]
+        and every step in moved { came_from.has(step) or was[step] > was[need] }
+      invariant moved.has(here) and unvisited.size - moved.size == waiting
       invariant every j in 0..k { @of[plan.dependents[here][j]] > @of[here] }
 
-      prove was[next] > was[here]
+      // The search found no way down to `need`, so that never moves.
+      prove was[next] > was[here] and (came_from.has(next) or was[next] > was[need])
       if @of[next] > @of[here] { continue }
+      spec listed = unvisited.items()
       if moved.add(next) { unvisited.push((@of[next], next), is_shallower) }
+
+      // This step is now waiting for its visit, and so are all that were.
+      prove unvisited.items().has((was[next], next))
+        and every entry in listed { unvisited.items().has(entry) }
       @of[next] = below(@of[here])
     }
+
+    proof no_more_than(moved.keys(), plan.nodes.size)
   }
 }
 
@@ -122,97 +128,56 @@ fn below(depth: Int) -> Int { depth.checked_add(1) else count_overflowed() }
 
 fn is_shallower(a: (Int, Position), b: (Int, Position)) -> Bool { a < b }
 
-// Only the moved steps have gone deeper, and those that were deeper than `reached` are still to be
-// visited.
-spec fn is_pushed(
-  was: [Int],
-  now: [Int],
-  moved: Set<Position>,
-  unvisited: [(Int, Position)],
-  reached: Int,
-  nodes: [Node],
-) -> Bool {
-  was.size == nodes.size
-    and now.size == nodes.size
-    and every step in 0..now.size {
-      now[step] >= was[step] and (moved.has(step) or now[step] == was[step])
-    }
-    and every step in moved {
-      step < nodes.size
-        and rules.is_unstarted(nodes[step].state)
-        and (was[step] <= reached or unvisited.has((was[step], step)))
-    }
-    and every entry in unvisited {
-      moved.has(entry.1) and entry.0 == was[entry.1] and entry.0 >= reached
-    }
-}
-
-spec fn is_above_dependents(depths: [Int], plan: Plan, at: Int) -> Bool {
-  0 <= at < plan.nodes.size
-    and every next in plan.dependents[at] { is_below(depths, plan.nodes, next, at) }
-}
-
 // Looks for `goal` among the steps that need `start`, directly or not. Returns those that it
 // reached, each with the need that it was reached from. No step that's deeper than the goal can
 // lead to it.
 fn Depths.search(self, plan: Plan, start: Position, goal: Position) -> Map<Position, Position> {
-  proved require start < plan.nodes.size and goal < plan.nodes.size and @of.size == plan.nodes.size
-  claim is_tree(result, start, plan.nodes)
-  claim result.has(goal) or every here, _ in result {
-    every next in plan.dependents[here] { result.has(next) or @of[next] > @of[goal] }
-  }
+  proved require start < plan.nodes.size and goal < plan.nodes.size and @agrees_with(plan.nodes)
+  proved require rules.is_unstarted(plan.nodes[start].state)
+  claim terminates
+  claim @is_tree(result, start, plan.nodes)
+  claim result.has(goal) or @is_searched_but_for([], result, @of[goal], plan)
 
   var came_from = Map<Position, Position>(), unvisited: List<Position> = [start]
   came_from[start] = start
   while unvisited.pop() is some(here) {
-    invariant is_tree(came_from, start, plan.nodes)
-      and every step in unvisited { came_from.has(step) }
-    invariant every step, _ in came_from {
-      unvisited.has(step)
-        or every next in plan.dependents[step] { came_from.has(next) or @of[next] > @of[goal] }
-    }
+    decreases plan.nodes.size - came_from.size + unvisited.size
+    invariant @is_tree(came_from, start, plan.nodes)
+    invariant @is_searched_but_for(unvisited, came_from, @of[goal], plan)
 
     if here == goal { break }
+    spec waiting = unvisited.size - came_from.size
     for k, next in plan.dependents[here] {
-      invariant is_tree(came_from, start, plan.nodes)
-        and every step in unvisited { came_from.has(step) }
-      invariant came_from.has(here)
-      invariant every step, _ in came_from {
-        step == here
-          or unvisited.has(step)
-          or every other in plan.dependents[step] { came_from.has(other) or @of[other] > @of[goal] }
-      }
-
-      invariant every j in 0..k {
-        came_from.has(plan.dependents[here][j]) or @of[plan.dependents[here][j]] > @of[goal]
-      }
+      invariant @is_tree(came_from, start, plan.nodes)
+      invariant @is_searched_but_for([here] + unvisited, came_from, @of[goal], plan)
+      invariant @are_found(plan.dependents[here][..k], came_from, @of[goal])
+      invariant unvisited.size - came_from.size == waiting
 
       if @of[next] > @of[goal] or came_from.has(next) { continue }
       came_from[next] = here
       unvisited.push(next)
     }
+
+    proof no_more_than(came_from.keys(), plan.nodes.size)
   }
 
   came_from
 }
 
-spec fn is_tree(came_from: Map<Position, Position>, root: Position, nodes: [Node]) -> Bool {
-  came_from.has(root) and every step, need in came_from {
-    step < nodes.size and (step == root or (came_from.has(need) and nodes[step].needs.has(need)))
-  }
-}
-
-fn path_back(
+fn Depths.path_back(
+  self,
   came_from: Map<Position, Position>,
   from: Position,
   root: Position,
   _plan: Plan,
 ) -> List<Position> {
-  proved require is_tree(came_from, root, _plan.nodes) and came_from.has(from)
+  proved require @is_tree(came_from, root, _plan.nodes) and came_from.has(from)
+  claim terminates
   claim rules.is_path(result, from, root, _plan.nodes)
 
   var path: List<Position> = [from], here = from
   while here != root {
+    decreases @of[here]
     invariant came_from.has(here) and rules.is_path(path, from, here, _plan.nodes)
 
     here = came_from.get(here) else panic("every step was reached from the root")

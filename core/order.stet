@@ -66,6 +66,7 @@ pub fn needs_first(nodes: [Node], first: Position) -> List<Position> fails Cycle
     every need in node.needs { need < first + nodes.size }
   }
 
+  claim terminates
   claim if succeeds { is_needs_first(result, nodes, first) }
   claim if fails cycle { is_cycle(cycle.offsets, nodes, first) }
 
@@ -77,6 +78,7 @@ pub fn needs_first(nodes: [Node], first: Position) -> List<Position> fails Cycle
 
     if search.marks[root] is :unseen { search.enter(root) }
     while search.path.last() is some(here) {
+      decreases (search.moves_left(), search.needs_left(nodes, needs_met))
       invariant search.first == first and search.is_sound(nodes, needs_met)
       invariant every offset in 0..root + 1 { search.marks[offset] is not :unseen }
 
@@ -98,6 +100,7 @@ pub fn needs_first(nodes: [Node], first: Position) -> List<Position> fails Cycle
     }
   }
 
+  proof ends_in_order(search, nodes, needs_met)
   search.order
 }
 
@@ -133,4 +136,26 @@ spec fn Search.is_sound(self, nodes: [Node], needs_met: [Size]) -> Bool {
 
 spec fn Search.is_before(self, at: Position, index: Int) -> Bool {
   at < @first or (@marks.get(at - @first) is some(:ordered(i)) and i < index)
+}
+
+// Each step is entered once and left once.
+spec fn Search.moves_left(self) -> Int { 2 * @marks.count(mark => mark is :unseen) + @path.size }
+
+// How many needs of the last step on the path are still to be looked at.
+spec fn Search.needs_left(self, nodes: [Node], needs_met: [Size]) -> Int {
+  here = @path.last() else return 0
+  node = nodes.get(here) else return 0
+  max(node.needs.size - (needs_met.get(here) else 0), 0)
+}
+
+proof fn ends_in_order(search: Search, nodes: [Node], needs_met: [Size]) {
+  require search.is_sound(nodes, needs_met) and every mark in search.marks { mark is :ordered(_) }
+  claim is_needs_first(search.order, nodes, search.first)
+
+  // The marks say where each step is in the order.
+  prove every at in search.first..search.first + nodes.size {
+    any listed in search.order { listed == at }
+  } by {
+    prove search.marks[at - search.first] is :ordered(i) and search.order[i] == at
+  }
 }

@@ -94,6 +94,7 @@ pub fn Plan.find(self, id: StepId) -> Position fails Problem {
 // Returns their positions, with each after all that it needs.
 pub fn Plan.add(edit self, steps: [Step]) -> List<Position> fails Problem {
   proved require rules.blocks_the_doomed(@nodes)
+  claim terminates
   claim never panics
   claim if fails { identical(self, old self) }
   claim if succeeds {
@@ -396,6 +397,7 @@ pub fn Plan.block(edit self, doomed: [Position]) -> List<Position> {
 
   var blocked = List<Position>(), unvisited = copy doomed
   while unvisited.pop() is some(at) {
+    decreases (@nodes.count(node => node.state is :pending), unvisited.size)
     invariant is_blocking(@nodes, unvisited) and only_blocks(old @nodes, @nodes)
     invariant every other, node in @nodes { blocked.has(other) or node == (old @nodes)[other] }
     invariant every other in blocked { other < @nodes.size and @nodes[other].state is :blocked }

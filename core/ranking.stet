@@ -160,6 +160,8 @@ fn merge(take first: Tree, take second: Tree) -> Tree {
     holds(result, e) == (holds(old first, e) or holds(old second, e))
   }
 
+  decreases size_of(first) + size_of(second)
+
   match take (first, second) {
     (:empty, other) | (other, :empty) => other
     (:branch(a), :branch(b)) => if weight(a.entry) > weight(b.entry) {
@@ -192,6 +194,13 @@ fn weight(entry: Entry) -> u64 { splitmix.mix(u64(entry.position)) }
 spec fn holds(tree: Tree, entry: Entry) -> Bool {
   :branch(branch) = tree else return false
   entry == branch.entry or holds(branch.ahead, entry) or holds(branch.behind, entry)
+}
+
+spec fn size_of(tree: Tree) -> Int {
+  claim result >= 0
+
+  :branch(branch) = tree else return 0
+  1 + size_of(branch.ahead) + size_of(branch.behind)
 }
 
 // The entries are in order, and no `least_memory` is too high.
