@@ -3,6 +3,7 @@
 
 part proofs/graph, proofs/longest, proofs/settled
 
+// A panic would abort the caller, so every index and sum has to be proved.
 must only panic explicitly
 
 import ./core/chains { Chains }
@@ -58,6 +59,7 @@ pub proof fn has_no_cycle(build: Dispatcher, path: [Position]) {
       if i > 0 { needs_are_lower(build, path[i - 1], path[i]) }
     }
 
+    // The levels only fall along the path, so the last step can't need the first.
     needs_are_lower(build, path[path.size - 1], path[0])
   }
 }
@@ -237,6 +239,8 @@ fn Dispatcher.outcome(self) -> Action {
   }
 
   if @plan.running_count > 0 { return :wait }
+
+  // All the room is free and every step fits in that, so none is ready.
   prove rules.processors_in_use(nodes) == 0 and rules.memory_in_use(nodes) == 0
   proof nothing_is_forgotten(self)
   if @plan.done_count == @plan.nodes.size { :built } else { :failed }

@@ -97,9 +97,6 @@ pub fn Chains.remove(edit self, plan: Plan, blocked: [Position]) {
 
   for i, at in blocked {
     invariant @agrees_but_for(plan, blocked[i..])
-    invariant every other, length in @lengths {
-      blocked.has(other) or length == (old @lengths)[other]
-    }
 
     _ = @record(plan, at, 0, 0, plan.nodes.size)
   }
@@ -161,10 +158,7 @@ fn Chains.measure(edit self, plan: Plan, at: Position, end: Position) -> List<Po
   claim @has_recorded(old self, plan, at, end, result)
 
   var longest = 0, ties = 0
-  for i, dependent in plan.dependents[at] {
-    invariant is_right(Tail { longest, ties, dependents: plan.dependents[at][..i] }, @lengths)
-    invariant 0 <= ties <= heads(plan.dependents[at][..i], @lengths, longest)
-
+  for dependent in plan.dependents[at] {
     if @lengths[dependent] > longest { (longest, ties) = (@lengths[dependent], 0) }
     if @lengths[dependent] == longest { ties += 1 }
   }

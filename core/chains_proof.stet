@@ -93,21 +93,6 @@ proof fn after_a_change(tail: Tail, lengths: [Int], at: Position, now: Int) {
     now,
     tail.dependents.count_of(at),
   )
-
-  heads_after_a_change(tail.dependents, lengths, at, now, tail.longest)
-}
-
-proof fn heads_after_a_change(
-  dependents: [Position],
-  lengths: [Int],
-  at: Position,
-  now: Int,
-  length: Int,
-) {
-  require at < lengths.size
-  claim heads(dependents, lengths.with_item_at(at, now), length)
-    >= heads(dependents, lengths, length)
-      - if lengths[at] == length and now != length { dependents.count_of(at) } else { 0 }
 }
 
 proof fn one_more_dependent(dependents: [Position], at: Position, lengths: [Int], length: Int) {
@@ -126,9 +111,6 @@ proof fn idle_dependents_change_nothing(
     and tail.dependents.is_prefix_of(dependents)
   require every i in tail.dependents.size..dependents.size { after.get(dependents[i]) == 0 }
   claim is_right(Tail { ..tail, dependents }, after)
-
-  prove heads(tail.dependents, after, tail.longest) == heads(tail.dependents, before, tail.longest)
-  prove dependents == tail.dependents + dependents[tail.dependents.size..]
 }
 
 proof fn fresh_lengths_are_chains(chains: Chains, plan: Plan) {

@@ -199,7 +199,6 @@ fn link(edit dependents: List<List<Position>>, at: Position, needs: [Position]) 
   }
 
   for i, need in needs {
-    invariant dependents.size == old dependents.size
     invariant every other, was in old dependents {
       is_linked(was, dependents[other], at, needs[..i].count_of(other))
     }
@@ -261,12 +260,6 @@ fn Plan.nodes_for(self, steps: [Step]) -> List<Node> fails Problem {
   nodes.reserve(steps.size)
   for offset, step in steps {
     invariant nodes.size == offset
-    invariant every i, node in nodes {
-      node.step == steps[i]
-        and is_fresh(node, @nodes.size + steps.size)
-        and node.needs.size == steps[i].needs.size
-        and every k, need in node.needs { @position_with(added, steps[i].needs[k]) == need }
-    }
 
     nodes.push(Node { step, needs: @find_all(step.needs, added) })
   }

@@ -49,7 +49,6 @@ proof fn comes_to_an_end(build: Dispatcher, at: Position) {
   decreases level(build, at)
 
   prove every need in nodes[at].needs { is_over(nodes[need], nodes) } by {
-    needs_are_lower(build, at, need)
     comes_to_an_end(build, need)
   }
 }

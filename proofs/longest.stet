@@ -21,7 +21,6 @@ proof fn first_heads_the_longest(build: Dispatcher, lengths: [Int], at: Position
     no_chain_is_longer(rival, other, lengths, nodes)
   }
 
-  prove rules.has_no_longer(lengths[at], nodes, build.plan.limits)
   some_chain_is_as_long(build, lengths, at)
 }
 
@@ -30,12 +29,9 @@ proof fn no_chain_is_longer(chain: Chain, at: Int, lengths: [Int], nodes: [Node]
   claim rules.duration(chain, nodes) <= lengths[at]
   decreases chain.steps.size
 
-  prove rules.is_chain_length(at, lengths, nodes)
-
   if chain.steps.size > 1 {
     spec rest = Chain { steps: chain.steps[1..] }
     no_chain_is_longer(rest, chain.steps[1], lengths, nodes)
-    prove rules.duration(chain, nodes) == nodes[at].step.duration_ms + rules.duration(rest, nodes)
   }
 }
 
