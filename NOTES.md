@@ -12,7 +12,9 @@
 4. A step is skipped exactly when its inputs and its output are what they were after its last successful run. A stale file is never passed off as current.
 5. No step is launched twice or forgotten. The build is called built only when every step has succeeded or been skipped.
 6. The caller is never told to wait while a ready step fits, or while nothing is running.
-7. A call that's refused changes nothing.
+7. A call is only refused for a real fault, which the refusal names, and it then changes nothing.
+8. The steps never need each other in a cycle.
+9. A step is blocked exactly when something it needs has failed or is blocked. The build is called failed only when some step has failed, and no other can still run.
 
 ## Other rules
 - A step's chain is its own duration plus the longest chain among the steps that need it. A step that may yet be skipped counts in full, and a blocked one doesn't count.
@@ -21,6 +23,7 @@
 - A step may take no processors or no memory, and then that limit doesn't hold it back.
 - Gaining or losing a need is a change of inputs. Reordering or repeating needs isn't.
 - A batch is added whole or not at all. Its steps may need each other in any order, but not a step from a later batch.
+- If a call has several faults, the refusal names just one of them.
 - A step can't gain a need once it has been launched or skipped. A blocked step can, and stays blocked.
 - A failed step isn't retried in the same build. Steps that come to need it later are blocked too.
 - Steps may be added after `built` or `failed`, and the build then goes on.

@@ -63,19 +63,30 @@ int main() {
 
 ## What's proved
 For every graph and every sequence of calls:
-- A step is launched or skipped only after everything it needs has succeeded or been skipped, and never twice.
+- A step is launched or skipped only after everything it needs has succeeded or been skipped, and never twice. Only `next` starts a step, and only its own report ends it.
 - The running steps' declared processors and memory never add up to more than the limits.
 - A step is skipped only if it matches its receipt, and launched only if it doesn't. The receipt from a success describes that run.
-- Of the ready steps that fit and have to run, the one that's launched has the longest chain on record. Working out the chains' lengths is only tested.
-- `next` only says to wait if something is running and there's nothing to launch or skip. It says `built` exactly when every step is done.
-- A refused call changes nothing.
+- Of the ready steps that fit and have to run, the one that's launched heads the longest remaining chain. In a tie, it's the one that was added first.
+- The steps never need each other in a cycle.
+- A step is blocked exactly when something it needs has failed or is blocked.
+- No step is forgotten. `next` only says to wait if something is running and there's nothing to launch or skip. It says `built` exactly when every step is done. It says `failed` only if some step has failed, and none is pending or running.
+- A valid call is accepted. A refused one changes nothing, and names a real fault. For a cycle, each step that it names needs the next, and the last needs the first, or would have.
+- `state` returns the state that these rules speak of, and refuses only an unknown id.
+- Every call comes to an end, with no index out of range and no sum that overflows, apart from the cases below.
+
+The proofs are about the Stet code, and stop at its exported functions. They say nothing about how long a call takes. They take your word for the fingerprints, the durations, the memory that a step takes, and how it ended.
+
+## What's only checked at run time
+Each of these would abort the process:
+- Running out of memory, or passing the limit of about four billion steps.
+- Running out of stack in `next`. It recurses through a tree of the ready steps, which a hash keeps shallow, but that isn't proved.
+- A chain's length or a step's depth passing 2^63, which would take billions of steps or calls.
 
 ## What's only tested
-- The chains' lengths, which steps a failure blocks, which calls are refused, and that a build with no failure reaches its end. Random builds are compared with a slow model, one decision at a time.
+- That skips come before launches and in the order of adding, and that a refused cycle names no step twice. Random builds are compared with a slow model, one decision at a time, under limits from none to the largest.
 - That a rebuild leaves the same files as a clean build, after random edits, deletions and failures.
+- That the time doesn't grow quadratically, for the shapes of build below.
 - The C++ class and the demo.
 
-Indexes and sums inside the library are checked at run time, and one that failed would abort the process. The library trusts your fingerprints and your figures for memory.
-
 ## Speed
-A decision normally takes a few microseconds, and looks at each different number of processors that the ready steps ask for. A discovery or a failure also costs time for each step whose chain or depth it changes. [cpp/tests/scale.cpp](cpp/tests/scale.cpp) runs seven awkward shapes of build. On one core, each took under a second with 100,000 steps, and 1 to 18 seconds with a million, in at most 1.5 GB with the caller's own data.
+A decision normally takes a few microseconds, and looks at each different number of processors that the ready steps ask for. A discovery or a failure also costs time for each step whose chain or depth it changes. [cpp/tests/scale.cpp](cpp/tests/scale.cpp) runs eight awkward shapes of build, and fails if one takes over 20 times as long as the same number of steps do in small builds. On one core, each took under 2 seconds with 100,000 steps, and 2 to 33 seconds with a million, in at most 1.6 GB with the caller's own data.
