@@ -59,7 +59,7 @@ int main() {
 - **To add discovered work,** call `add`, and `add_need` for each existing step that has to wait for it. Do that before the next call of `next`, and also when the step that finds the work was skipped.
 - **A failure** blocks the steps that need it, and the rest go on.
 - **A mistake,** such as a cycle, an unknown id or a step that could never fit, throws `Refused`. Running out of memory aborts the process.
-- Only one thread at a time may use a Dispatcher. The generated header asks for about 1 MiB of stack for `next`.
+- Only one thread at a time may use a Dispatcher. Leave each call the stack that the generated header asks for, about 76 KiB. `next` also recurses, which that figure leaves out.
 
 ## What's proved
 For every graph and every sequence of calls:
