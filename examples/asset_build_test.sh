@@ -46,3 +46,20 @@ expect 0 'ran cook troll,ran pack'
 "$program" assets clean > log
 cmp out/game.pack clean/game.pack
 grep -q shield out/game.pack
+
+# The steps' shell, which can change a file just as one of them starts.
+mkdir tools
+cat > tools/sh <<'END'
+#!/bin/sh
+case $5 in */out/"$STEP") echo dragon > "$FILE" ;; esac
+exec /bin/sh "$@"
+END
+chmod +x tools/sh
+
+# The hero is saved while the build runs, and that edit is undone afterward.
+cp assets/hero.txt original
+rm out/cooked/hero
+STEP=cooked/hero FILE=assets/hero.txt PATH="$work/tools:$PATH" "$program" assets out > log
+cp original assets/hero.txt
+expect 0 'ran cook hero,ran pack'
+cmp out/game.pack clean/game.pack
