@@ -47,19 +47,43 @@ expect 0 'ran cook troll,ran pack'
 cmp out/game.pack clean/game.pack
 grep -q shield out/game.pack
 
-# The steps' shell, which can change a file just as one of them starts.
+# The steps' shell. It changes FILE as the step that writes STEP starts, and may undo that as it ends.
 mkdir tools
 cat > tools/sh <<'END'
 #!/bin/sh
-case $5 in */out/"$STEP") echo dragon > "$FILE" ;; esac
-exec /bin/sh "$@"
+case $5 in */out/"$STEP") ;; *) exec /bin/sh "$@" ;; esac
+if [ -e "$FILE" ]; then cp -p "$FILE" original && echo dragon > "$FILE"; fi
+/bin/sh "$@" || exit
+# A file's times only move on with the clock's tick.
+if [ "$UNDO" = in-the-step ] && [ -e original ]; then sleep 0.02 && cp -p original "$FILE"; fi
 END
 chmod +x tools/sh
 
-# The hero is saved while the build runs, and that edit is undone afterward.
-cp assets/hero.txt original
-rm out/cooked/hero
-STEP=cooked/hero FILE=assets/hero.txt PATH="$work/tools:$PATH" "$program" assets out > log
-cp original assets/hero.txt
-expect 0 'ran cook hero,ran pack'
-cmp out/game.pack clean/game.pack
+# Whatever changes during a build, the next one leaves what a clean build would, and the one after
+# that runs nothing. Only a step's own output is left alone while it runs, as the README asks.
+cp -R assets pristine
+stale=0
+for start in clean built; do
+  for step in names cooked/hero game.pack; do
+    for file in assets/manifest.txt assets/hero.txt out/names out/cooked/hero; do
+      for undo in never in-the-step after-the-build; do
+        if [ "$file" = "out/$step" ]; then continue; fi
+        rm -rf assets out clean original
+        cp -R pristine assets
+        if [ $start = built ]; then "$program" assets out > log; fi
+        rm -f "out/$step"
+        STEP=$step FILE=$file UNDO=$undo PATH="$work/tools:$PATH" "$program" assets out > log
+        if [ $undo = after-the-build ] && [ -e original ]; then cp -p original "$file"; fi
+
+        "$program" assets out > log
+        "$program" assets clean > log
+        if ! cmp -s out/game.pack clean/game.pack; then
+          echo "stale from a $start start: $file changed while $step was made, undone $undo"
+          stale=1
+        fi
+        expect 0 ''
+      done
+    done
+  done
+done
+exit $stale
