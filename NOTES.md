@@ -9,7 +9,7 @@
 1. A step starts only after everything it needs has succeeded or been found current.
 2. Running steps never exceed the declared memory or processor limit.
 3. Among ready steps that fit, the one heading the longest remaining chain goes first.
-4. A step is skipped exactly when its inputs and its output are what they were after its last successful run. A stale file is never passed off as current.
+4. A step is skipped exactly when its inputs and its output are what they were after its last successful run. A stale file is never passed off as current, so the demo saves no receipt for a step whose inputs were written during the build after it examined them.
 5. No step is launched twice or forgotten. The build is called built only when every step has succeeded or been skipped.
 6. The caller is never told to wait while a ready step fits, or while nothing is running.
 7. A call is only refused for a real fault, which the refusal names, and it then changes nothing.

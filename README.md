@@ -56,6 +56,7 @@ int main() {
 
 - **Ids** are any 64-bit numbers that stay the same from build to build, such as hashes of paths.
 - **To have steps skipped,** give each its `sources` (a fingerprint of its command, tool and source files), its `output_on_disk`, and as `last_run`, the receipt that `report_success` returned last time. It's skipped if its sources, its output and its needs' outputs all match that receipt.
+- **Don't save a receipt** if one of the step's sources or its needs' outputs was written between your fingerprinting it and the step's end. The step may have read something else, and a later build could skip it wrongly. The demo checks each file's change time. Let nothing else write a step's own output until you've reported it.
 - **To add discovered work,** call `add`, and `add_need` for each existing step that has to wait for it. Do that before the next call of `next`, and also when the step that finds the work was skipped.
 - **A failure** blocks the steps that need it, and the rest go on.
 - **A mistake,** such as a cycle, an unknown id or a step that could never fit, throws `Refused`. Running out of memory aborts the process.
@@ -86,7 +87,7 @@ Each of these would abort the process:
 - That skips come before launches and in the order of adding, and that a refused cycle names no step twice. Random builds are compared with a slow model, one decision at a time, under limits from none to the largest.
 - That a rebuild leaves the same files as a clean build, after random edits, deletions and failures.
 - That the time doesn't grow quadratically, for the shapes of build below.
-- The C++ class and the demo.
+- The C++ class and the demo, including files that change while the demo runs.
 
 ## Speed
 A decision normally takes a few microseconds, and looks at each different number of processors that the ready steps ask for. A discovery or a failure also costs time for each step whose chain or depth it changes. [cpp/tests/scale.cpp](cpp/tests/scale.cpp) runs eight awkward shapes of build, and fails if one takes over 20 times as long as the same number of steps do in small builds. On one core, each took under 2 seconds with 100,000 steps, and 2 to 33 seconds with a million, in at most 1.6 GB with the caller's own data.

@@ -310,7 +310,8 @@ fn entry_for(plan: Plan, at: Position, chain: Int) -> Entry {
 }
 
 // Reports that a running step has succeeded, and what it wrote. Save the receipt that this returns,
-// and pass it as the step's `last_run` in the next build.
+// and pass it as the step's `last_run` in the next build. But drop it if a file that the step reads
+// has been written since you fingerprinted it, because the step may then have read something else.
 export fn Dispatcher.report_success(edit self, id: StepId, output: Fingerprint) -> Receipt
     fails Problem {
   claim terminates

@@ -23,7 +23,8 @@ using Resources = dispatcher_Resources;
 using Fingerprint = dispatcher_Fingerprint;
 using Input = dispatcher_Input;
 
-// What a successful run read and wrote. Save it, and hand it back in the next build.
+// What a successful run read and wrote. Save it, and hand it back in the next build, unless a file
+// that the step reads was written between your fingerprinting it and the step's end.
 struct Receipt {
   Fingerprint sources = {};
   std::vector<Input> inputs;

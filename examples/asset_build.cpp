@@ -3,6 +3,7 @@
 // `scan` reads ASSETS/manifest.txt, and so discovers a `cook` step for each asset that it names.
 // `pack` joins what those write. Cooking drops comments, so editing one doesn't run `pack` again.
 #include <spawn.h>
+#include <sys/stat.h>
 #include <sys/wait.h>
 #include <unistd.h>
 
@@ -12,6 +13,7 @@
 #include <iostream>
 #include <map>
 #include <sstream>
+#include <tuple>
 
 #include "dispatcher.hpp"
 
@@ -31,11 +33,34 @@ static Fingerprint fingerprint(const std::string &bytes) {
 
 static StepId id_of(const std::string &name) { return fingerprint(name).low; }
 
-static std::optional<Fingerprint> examine(const fs::path &path) {
-  std::ifstream file(path, std::ios::binary);
-  if (!file) return std::nullopt;
-  return fingerprint(std::string(std::istreambuf_iterator<char>(file), {}));
-}
+// A file that can tell whether it's still as it was when it was examined.
+class File {
+ public:
+  fs::path path;
+
+  File(fs::path where = {}) : path(std::move(where)) {}
+
+  std::optional<Fingerprint> examine() {
+    examined_ = stamp();  // First, so that a change during the read shows later.
+    std::ifstream file(path, std::ios::binary);
+    if (!file) return std::nullopt;
+    return fingerprint(std::string(std::istreambuf_iterator<char>(file), {}));
+  }
+
+  bool is_untouched() const { return stamp() == examined_; }
+
+ private:
+  // Changes whenever the file is written or replaced, even if its contents are then put back.
+  using Stamp = std::tuple<ino_t, off_t, time_t, long>;
+
+  std::optional<Stamp> stamp() const {
+    struct stat info;
+    if (stat(path.c_str(), &info) != 0) return std::nullopt;
+    return Stamp{info.st_ino, info.st_size, info.st_ctim.tv_sec, info.st_ctim.tv_nsec};
+  }
+
+  std::optional<Stamp> examined_;
+};
 
 static std::ostream &operator<<(std::ostream &out, Fingerprint f) { return out << f.high << ' ' << f.low; }
 static std::istream &operator>>(std::istream &in, Fingerprint &f) { return in >> f.high >> f.low; }
@@ -67,8 +92,8 @@ struct History {
 struct Job {
   std::string name;
   std::string script;  // For sh, with the source as $1, the output as $2 and the output folder as $3.
-  fs::path source;     // Empty if it only reads other steps' outputs.
-  fs::path output;
+  File source;         // Has no path if it only reads other steps' outputs.
+  File output;
   Resources resources;
 };
 
@@ -99,7 +124,7 @@ class Build {
  private:
   fs::path history_path(StepId id) const { return out_ / "history" / std::to_string(id); }
 
-  void add(const Job &job, std::vector<StepId> needs) {
+  void add(Job job, std::vector<StepId> needs) {
     Step step;
     step.id = id_of(job.name);
     step.needs = std::move(needs);
@@ -107,15 +132,15 @@ class Build {
     step.duration_ms = 100;  // A guess, until it has run once.
     std::ostringstream sources;
     sources << job.script << '\n';
-    if (auto source = examine(job.source)) sources << *source;
+    if (auto source = job.source.examine()) sources << *source;
     step.sources = fingerprint(sources.str());
-    step.output_on_disk = examine(job.output);
+    step.output_on_disk = job.output.examine();
     if (auto past = History::load(history_path(step.id))) {
       step.duration_ms = past->duration_ms;
       step.last_run = past->receipt;
     }
     dispatcher_.add({step});
-    jobs_[step.id] = job;
+    jobs_[step.id] = std::move(job);
   }
 
   // The scan's discoveries are added before the next call of `next`, even if it was skipped.
@@ -140,10 +165,20 @@ class Build {
 
   void launch(StepId id) {
     const Job &job = jobs_.at(id);
-    const char *args[] = {"sh", "-c", job.script.c_str(), "sh", job.source.c_str(), job.output.c_str(), out_.c_str(), nullptr};
+    const char *args[] = {"sh", "-c", job.script.c_str(), "sh", job.source.path.c_str(), job.output.path.c_str(),
+                          out_.c_str(), nullptr};
     pid_t child;
     if (posix_spawnp(&child, "sh", nullptr, nullptr, const_cast<char **>(args), environ) != 0) return failed(id);
     running_[child] = {id, Clock::now()};
+  }
+
+  // A receipt names the files as they were when we examined them. If one has changed since, the step
+  // may have read something else, and a later build could pass its output off as current.
+  bool may_save(StepId id, const Receipt &receipt) const {
+    for (const Input &input : receipt.inputs) {
+      if (!jobs_.at(input.step).output.is_untouched()) return false;
+    }
+    return jobs_.at(id).source.is_untouched();
   }
 
   // Waits for any one process to end, and reports it.
@@ -155,9 +190,10 @@ class Build {
     running_.erase(child);
     auto elapsed = std::chrono::ceil<std::chrono::milliseconds>(Clock::now() - started);
 
-    std::optional<Fingerprint> output = status == 0 ? examine(jobs_.at(id).output) : std::nullopt;
+    std::optional<Fingerprint> output = status == 0 ? jobs_.at(id).output.examine() : std::nullopt;
     if (!output) return failed(id);
-    History{std::uint32_t(elapsed.count()), dispatcher_.report_success(id, *output)}.save(history_path(id));
+    Receipt receipt = dispatcher_.report_success(id, *output);
+    if (may_save(id, receipt)) History{std::uint32_t(elapsed.count()), receipt}.save(history_path(id));
     finished("ran", id);
   }
 
