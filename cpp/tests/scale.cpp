@@ -1,5 +1,8 @@
-// Runs large builds of awkward shapes, and checks the order, the limits and how the time grows.
+// Runs large builds of awkward shapes on a small stack, and checks the order, the limits and how the
+// time grows.
 // Usage: scale STEPS
+#include <pthread.h>
+
 #include <ctime>
 #include <functional>
 #include <queue>
@@ -109,6 +112,18 @@ static void crowded(StepId count) {
   sim.expect_all_run();
 }
 
+// All are ready at once, with durations made up from a common hash of their numbers.
+static void hashed_durations(StepId count) {
+  Simulation sim;
+  for (StepId id = 0; id < count; id++) {
+    std::uint64_t hash = (id ^ id >> 30) * 0xbf58476d1ce4e5b9;
+    hash = (hash ^ hash >> 27) * 0x94d049bb133111eb;
+    sim.new_step().duration_ms = hash >> 40;
+  }
+  sim.build.add(sim.steps);
+  sim.expect_all_run();
+}
+
 static void one_chain_added_a_step_at_a_time(StepId count) {
   Simulation sim;
   sim.build.add({sim.new_step()});
@@ -209,12 +224,12 @@ static bool scales(const char *name, Shape shape, StepId steps) {
   return large <= max_slowdown * small;
 }
 
-int main(int argc, char **argv) {
-  EXPECT(argc == 2);
-  const StepId steps = std::stoull(argv[1]);
+static void *run_shapes(void *argument) {
+  const StepId steps = std::stoull(static_cast<char *>(argument));
   const std::pair<const char *, Shape> shapes[] = {
       {"layers, built and rebuilt", layers_and_rebuild},
       {"crowded", crowded},
+      {"hashed durations", hashed_durations},
       {"one chain", one_chain_added_a_step_at_a_time},
       {"one chain, backward", one_chain_listed_backward},
       {"discoveries", discoveries},
@@ -226,4 +241,14 @@ int main(int argc, char **argv) {
     // A busy machine can spoil one measurement, but quadratic work is slow every time.
     EXPECT(scales(name, shape, steps) || scales(name, shape, steps));
   }
+  return nullptr;
+}
+
+// The builds get the stack that the README asks for.
+int main(int argc, char **argv) {
+  EXPECT(argc == 2);
+  pthread_attr_t attributes;
+  pthread_t thread;
+  EXPECT(pthread_attr_init(&attributes) == 0 && pthread_attr_setstacksize(&attributes, 128 * 1024) == 0);
+  EXPECT(pthread_create(&thread, &attributes, run_shapes, argv[1]) == 0 && pthread_join(thread, nullptr) == 0);
 }
