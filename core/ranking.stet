@@ -20,6 +20,8 @@ pub spec fn is_no_worse(choice: Entry?, other: Entry) -> Bool {
 
 pub type Ranking { root: Tree = :empty }
   claim is_sound(@root)
+  // Whatever the entries are, the recursions below stay short.
+  claim is_shallow(@root)
 
 type Tree = empty | branch(Branch)
 type Branch { entry: Entry, least_memory: u64, ahead: Tree, behind: Tree }
@@ -201,6 +203,20 @@ spec fn size_of(tree: Tree) -> Int {
 
   :branch(branch) = tree else return 0
   1 + size_of(branch.ahead) + size_of(branch.behind)
+}
+
+spec fn depth_of(tree: Tree) -> Int {
+  claim result >= 0
+
+  :branch(branch) = tree else return 0
+  1 + max(depth_of(branch.ahead), depth_of(branch.behind))
+}
+
+// It takes twice the entries to make the tree two levels deeper.
+spec fn is_shallow(tree: Tree) -> Bool { size_of(tree) >= fewest_entries(depth_of(tree)) }
+
+spec fn fewest_entries(depth: Int) -> Int {
+  if depth < 2 { 0 } else { 1 + 2 * fewest_entries(depth - 2) }
 }
 
 // The entries are in order, and no `least_memory` is too high.
