@@ -60,7 +60,7 @@ int main() {
 - **To add discovered work,** call `add`, and `add_need` for each existing step that has to wait for it. Do that before the next call of `next`, and also when the step that finds the work was skipped.
 - **A failure** blocks the steps that need it, and the rest go on.
 - **A mistake,** such as a cycle, an unknown id or a step that could never fit, throws `Refused`. Running out of memory aborts the process.
-- Only one thread at a time may use a Dispatcher. Leave each call the stack that the generated header asks for, about 76 KiB. `next` also recurses, which that figure leaves out.
+- Only one thread at a time may use a Dispatcher. Leave each call 128 KiB of stack. That's the 76 KiB that the generated header asks for, and room for `next` to recurse.
 
 ## What's proved
 For every graph and every sequence of calls:
@@ -73,6 +73,7 @@ For every graph and every sequence of calls:
 - No step is forgotten. `next` only says to wait if something is running and there's nothing to launch or skip. It says `built` exactly when every step is done. It says `failed` only if some step has failed, and none is pending or running.
 - A valid call is accepted. A refused one changes nothing, and names a real fault. For a cycle, each step that it names needs the next, and the last needs the first, or would have.
 - `state` returns the state that these rules speak of, and refuses only an unknown id.
+- Whatever the durations, the tree of ready steps that `next` recurses through stays shallow: it takes twice the steps to make it two levels deeper.
 - Every call comes to an end, with no index out of range and no sum that overflows, apart from the cases below.
 
 The proofs are about the Stet code, and stop at its exported functions. They say nothing about how long a call takes. They take your word for the fingerprints, the durations, the memory that a step takes, and how it ended.
@@ -80,7 +81,7 @@ The proofs are about the Stet code, and stop at its exported functions. They say
 ## What's only checked at run time
 Each of these would abort the process:
 - Running out of memory, or passing the limit of about four billion steps.
-- Running out of stack in `next`. It recurses through a tree of the ready steps, which a hash keeps shallow, but that isn't proved.
+- Running out of stack in `next`. That 128 KiB is enough is only tested.
 - A chain's length or a step's depth passing 2^63, which would take billions of steps or calls.
 
 ## What's only tested
@@ -90,4 +91,4 @@ Each of these would abort the process:
 - The C++ class and the demo, including files that change while the demo runs.
 
 ## Speed
-A decision normally takes a few microseconds, and looks at each different number of processors that the ready steps ask for. A discovery or a failure also costs time for each step whose chain or depth it changes. [cpp/tests/scale.cpp](cpp/tests/scale.cpp) runs eight awkward shapes of build, and fails if one takes over 20 times as long as the same number of steps do in small builds. On one core, each took under 2 seconds with 100,000 steps, and 2 to 33 seconds with a million, in at most 1.6 GB with the caller's own data.
+A decision normally takes a few microseconds, and looks at each different number of processors that the ready steps ask for. A discovery or a failure also costs time for each step whose chain or depth it changes. [cpp/tests/scale.cpp](cpp/tests/scale.cpp) runs nine awkward shapes of build, and fails if one takes over 20 times as long as the same number of steps do in small builds. On one core, each took under 2 seconds with 100,000 steps, and 2 to 33 seconds with a million, in at most 1.6 GB with the caller's own data.

@@ -69,5 +69,6 @@ pub type Problem =
   | not_running(StepId)
   | already_started(StepId)  // It has been launched or skipped, so it's too late for a new need.
 
-// A chain's length or a step's depth has passed 2^63, which would take billions of steps or calls.
+// A chain's length, a step's depth or a tree's height has overflowed, which would take billions of
+// steps or calls.
 pub fn count_overflowed() -> never { panic("a build's chains and depths fit in 63 bits") }
