@@ -67,6 +67,7 @@ For every graph and every sequence of calls:
 - A step is launched or skipped only after everything it needs has succeeded or been skipped, and never twice. Only `next` starts a step, and only its own report ends it.
 - The running steps' declared processors and memory never add up to more than the limits.
 - A step is skipped only if it matches its receipt, and launched only if it doesn't. The receipt from a success describes that run.
+- Skips come before launches, in the order of adding.
 - Of the ready steps that fit and have to run, the one that's launched heads the longest remaining chain. In a tie, it's the one that was added first.
 - The steps never need each other in a cycle.
 - A step is blocked exactly when something it needs has failed or is blocked.
@@ -82,10 +83,10 @@ The proofs are about the Stet code, and stop at its exported functions. They say
 Each of these would abort the process:
 - Running out of memory, or passing the limit of about four billion steps.
 - Running out of stack in `next`. That 128 KiB is enough is only tested.
-- A chain's length or a step's depth passing 2^63, which would take billions of steps or calls.
+- A chain's length or a step's depth reaching about 2^63, which would take billions of steps or calls.
 
 ## What's only tested
-- That skips come before launches and in the order of adding, and that a refused cycle names no step twice. Random builds are compared with a slow model, one decision at a time, under limits from none to the largest.
+- That a refused cycle names no step twice. Random builds are compared with a slow model, one decision at a time, under limits from none to the largest.
 - That a rebuild leaves the same files as a clean build, after random edits, deletions and failures.
 - That the time doesn't grow quadratically, for the shapes of build below.
 - The C++ class and the demo, including files that change while the demo runs.

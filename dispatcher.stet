@@ -171,6 +171,12 @@ export fn Dispatcher.next(edit self) -> Action {
       and rules.only_moves(before, @plan.nodes, id)
   }
 
+  // Skips come first, in the order of adding, so a current step never holds back a longer chain.
+  claim if result is :launch(_) { rules.has_no_skip_before(before.size, before) }
+  claim if result is :skip(id) {
+    @plan.position_of(id) is some(at) and rules.has_no_skip_before(at, before)
+  }
+
   // Otherwise there was nothing to launch or skip.
   claim if result is :wait | :built | :failed {
     rules.only_moves(before, @plan.nodes, none) and rules.is_stalled(before, @plan.limits)
@@ -221,6 +227,13 @@ fn Dispatcher.best(self) -> Position? {
   claim if result is some(at) and not rules.is_unchanged(nodes[at], nodes) {
     rules.fits(nodes[at], nodes, @plan.limits)
       and rules.goes_first(at, nodes, @plan.limits, @chains.lengths)
+  }
+
+  claim if result is some(at) {
+    rules.has_no_skip_before(
+      if rules.is_unchanged(nodes[at], nodes) { at } else { nodes.size },
+      nodes,
+    )
   }
 
   @queue.best_within(@plan.free)?.position

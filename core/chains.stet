@@ -21,7 +21,7 @@ pub type Chains {
   ties: List<Int> = [],
   stale: Set<Position> = Set(),  // Steps whose lengths may not agree with their dependents'.
 }
-  claim @ties.size == @lengths.size and every length in @lengths { length >= 0 }
+  claim @ties.size == @lengths.size and every length in @lengths { 0 <= length < Int.max_value() }
   claim every at in @stale { at < @lengths.size }
 
 // Each length is right, given those of the step's dependents, or else is known to be stale.
@@ -163,8 +163,10 @@ fn Chains.measure(edit self, plan: Plan, at: Position, end: Position) -> List<Po
     if @lengths[dependent] == longest { ties += 1 }
   }
 
-  length = longest.checked_add(plan.nodes[at].step.duration_ms) else count_overflowed()
-  @record(plan, at, length, ties, end)
+  // The largest Int is kept for ranking skips above every chain.
+  duration = plan.nodes[at].step.duration_ms
+  if longest >= Int.max_value() - duration { count_overflowed() }
+  @record(plan, at, longest + duration, ties, end)
 }
 
 // Sets a step's length, and tells those of its needs whose positions are below `end`. Returns the
@@ -179,7 +181,8 @@ fn Chains.record(
 ) -> List<Position> {
   spec needs = plan.nodes[at].needs
 
-  proved require @lengths.size == plan.nodes.size and at < plan.nodes.size and now >= 0
+  proved require @lengths.size == plan.nodes.size and at < plan.nodes.size
+  proved require 0 <= now < Int.max_value()
   proved require if plan.nodes[at].state is :pending {
     is_right(
       Tail {

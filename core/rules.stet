@@ -144,6 +144,13 @@ pub spec fn goes_first(at: Int, nodes: [Node], limits: Resources, chains: [Int])
   }
 }
 
+// None of the steps before `end` could be skipped.
+pub spec fn has_no_skip_before(end: Int, nodes: [Node]) -> Bool {
+  every at, node in nodes {
+    if at < end and is_ready(node, nodes) { not is_unchanged(node, nodes) }
+  }
+}
+
 // Step `a` heads a longer chain than step `b`, or an equal one and was added first.
 spec fn is_ahead(a: Int, b: Int, chains: [Int]) -> Bool {
   0 <= a < chains.size

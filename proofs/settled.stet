@@ -9,6 +9,7 @@ spec fn is_settled(node: Node, nodes: [Node], chain: Int, slot: Entry?) -> Bool 
   node.is_ready()
     and if rules.is_unchanged(node, nodes) {
       entry.resources == Resources { processors: 0, memory: 0 }
+        and entry.priority == Int.max_value()
     } else {
       entry.resources == node.step.resources and entry.priority == chain
     }
