@@ -1,7 +1,8 @@
 # Notes
 
 ## Open questions about the spec
-- **Should a large step be able to hold room for itself?** The spec says that the best step *that fits* goes first. So small steps can keep overtaking a large one that heads a longer chain, until they run out. We follow the spec, and hold nothing back.
+- **Should a large step be able to hold room for itself?** The spec says that the best step *that fits* goes first. So small steps can keep overtaking a large one that heads a longer chain, until they run out. Two processors is large enough, since they come free one at a time. In a simulated build on eight, such a step waited behind a thousand small ones, and the build took 20 minutes where about 13 would do. We follow the spec, and hold nothing back.
+- **Must the order stay exact through a long run of failures or discoveries?** We keep it exact, so each one re-ranks every ready step whose chain it changes. README.md has the times. Bringing the chains up to date only now and then would be fast, but would sometimes launch a shorter chain first.
 - **What about a step that needs more than the whole limit?** It could never run, so it's refused when it's added, even if it might have been skipped. A caller who wants to try it anyway can declare it at the limit.
 - **Does a failure stop the build?** The spec doesn't say. Only the steps that need the failed one are given up. A caller who wants to stop at once stops asking for steps.
 

@@ -55,7 +55,7 @@ int main() {
 ```
 
 - **Ids** are any 64-bit numbers that stay the same from build to build, such as hashes of paths.
-- **To have steps skipped,** give each its `sources` (a fingerprint of its command, tool and source files), its `output_on_disk`, and as `last_run`, the receipt that `report_success` returned last time. It's skipped if its sources, its output and its needs' outputs all match that receipt.
+- **To have steps skipped,** give each its `sources` (a fingerprint of its command, tool and source files), its `output_on_disk`, and as `last_run`, the receipt that `report_success` returned last time. It's skipped if its sources, its output and its needs' outputs all match that receipt. The order of its needs isn't compared, so if that affects its output, put it in `sources`.
 - **Don't save a receipt** if one of the step's sources or its needs' outputs was written between your fingerprinting it and the step's end. The step may have read something else, and a later build could skip it wrongly. The demo checks each file's change time. Let nothing else write a step's own output until you've reported it.
 - **To add discovered work,** call `add`, and `add_need` for each existing step that has to wait for it. Do that before the next call of `next`, and also when the step that finds the work was skipped.
 - **A failure** blocks the steps that need it, and the rest go on.
@@ -92,4 +92,13 @@ Each of these would abort the process:
 - The C++ class and the demo, including files that change while the demo runs.
 
 ## Speed
-A decision normally takes a few microseconds, and looks at each different number of processors that the ready steps ask for. A discovery or a failure also costs time for each step whose chain or depth it changes. [cpp/tests/scale.cpp](cpp/tests/scale.cpp) runs nine awkward shapes of build, and fails if one takes over 20 times as long as the same number of steps do in small builds. On one core, each took under 2 seconds with 100,000 steps, and 2 to 33 seconds with a million, in at most 1.6 GB with the caller's own data.
+A decision normally takes a few microseconds. [cpp/tests/scale.cpp](cpp/tests/scale.cpp) runs nine awkward shapes of build, and fails if one takes over 20 times as long as the same number of steps do in small builds. On one core, each took under 2 seconds with 100,000 steps, and 2 to 33 seconds with a million, in at most 1.6 GB with the caller's own data.
+
+Other shapes are much slower. A discovery or a failure costs time for each step whose chain or depth it changes, and for that step's neighbors. So a long run of them that each change many steps takes up to quadratic time. A decision also looks at each different number of processors that the ready steps ask for.
+
+| Build | Steps | Time |
+|-|-|-|
+| A third of the steps fail, and keep shortening the chains of another third that are ready | 100,000 | 30 s |
+| Each discovery lengthens the chain of every ready step | 10,000 | 10 s |
+| One chain is linked by `add_need`, from its last step back to its first. Giving the needs to `add` avoids this | 30,000 | 15 s |
+| The steps ask for 8,000 different numbers of processors, as thousandths of a core might | 100,000 | 11 s |
