@@ -1,21 +1,20 @@
 # Notes
 
 ## Open questions about the spec
-- **Should a large step be able to hold room for itself?** The spec says that the best step *that fits* goes first. So small steps can keep overtaking a large one that heads a longer chain, until they run out. Two processors is large enough, since they come free one at a time. In a simulated build on eight, such a step waited behind a thousand small ones, and the build took 20 minutes where about 13 would do. We follow the spec, and hold nothing back.
-- **Must the order stay exact through a long run of failures or discoveries?** We keep it exact, so each one re-ranks every ready step whose chain it changes. README.md has the times. Bringing the chains up to date only now and then would be fast, but would sometimes launch a shorter chain first.
-- **What about a step that needs more than the whole limit?** It could never run, so it's refused when it's added, even if it might have been skipped. A caller who wants to try it anyway can declare it at the limit.
-- **Does a failure stop the build?** The spec doesn't say. Only the steps that need the failed one are given up. A caller who wants to stop at once stops asking for steps.
+None.
 
 ## Rules that must always hold
 1. A step starts only after everything it needs has succeeded or been found current.
 2. Running steps never exceed the declared memory or processor limit.
-3. Among ready steps that fit, the one heading the longest remaining chain goes first.
+3. Among ready steps that fit and aren't held back, the one heading the longest remaining chain goes first.
 4. A step is skipped exactly when its inputs and its output are what they were after its last successful run. A stale file is never passed off as current, so the demo saves no receipt for a step whose inputs were written during the build after it examined them.
 5. No step is launched twice or forgotten. The build is called built only when every step has succeeded or been skipped.
-6. The caller is never told to wait while a ready step fits, or while nothing is running.
+6. The caller is never told to wait while a ready step fits and isn't held back, or while nothing is running.
 7. A call is only refused for a real fault, which the refusal names, and it then changes nothing.
 8. The steps never need each other in a cycle.
 9. A step is blocked exactly when something it needs has failed or is blocked. The build is called failed only when some step has failed, and no other can still run.
+10. Launching a step that ranks below the holder never makes the holder's due time later.
+11. A build with no marked step holds nothing back, and gets the same decisions whatever times it tells.
 
 ## Other rules
 - A step's chain is its own duration plus the longest chain among the steps that need it. A step that may yet be skipped counts in full, and a blocked one doesn't count.
@@ -28,3 +27,13 @@
 - A step can't gain a need once it has been launched or skipped. A blocked step can, and stays blocked.
 - A failed step isn't retried in the same build. Steps that come to need it later are blocked too.
 - Steps may be added after `built` or `failed`, and the build then goes on.
+- A step that's larger than the limits is refused when it's added, even if it's marked or might have been skipped.
+- The order stays exact through any run of failures and discoveries, even where that's slow.
+- A mark is given when a step is added. It isn't an input, so it never makes a step run again. An unmarked step holds nothing, and may be overtaken.
+- The time may be told at any point, in milliseconds from 0 to 2^62. One that's outside that, or earlier than the last, is refused.
+- A running step's *expected end* is the time last told before its launch (0 if none) plus its duration, even once that has passed.
+- Each decision finds the *holder* afresh. It's the highest-ranking marked step that's ready and isn't current, if that doesn't fit now. If it does fit, there's no holder, whatever other marked steps are waiting.
+- Order the running steps by expected end, and in a tie, by launch. Take the fewest from the front whose ending would let the holder fit. The last one's expected end is the *due time*. The *spare room* is what's free, plus what those steps take, less what the holder takes.
+- A step that ranks below the holder, marked or not, is *held back* unless it fits in the spare room or is *short*: the time now plus its duration is strictly before the due time. Until a time has been told, no step is short.
+- A step that ranks above the holder is never held back, even if that delays the holder. Nor is a skip.
+- An answer of wait gives the holder and its due time, if there is one. That time may have passed.
