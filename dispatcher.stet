@@ -13,7 +13,8 @@ import ./core/queue { Queue }
 import ./core/ranking { Entry }
 import ./core/rules { Chain }
 import ./core/step {
-  Fingerprint, Problem, Receipt, Resources, State, Step, StepId, count_overflowed,
+  Fingerprint, Problem, Receipt, Resources, State, Step, StepId, Time, TimeProblem,
+  count_overflowed,
 }
 
 // What the caller should do now.
@@ -31,6 +32,7 @@ pub type Dispatcher {
   chains: Chains = Chains.new(),
   queue: Queue = Queue.new(),
   unsettled: List<Position> = [],  // Steps whose entries in the queue may be out of date.
+  now: Time? = none,               // The time that was last told.
 }
   // Plan has the claims about the limits and the order. These are about what any call may change.
   claim every method { @plan.limits == old @plan.limits }
@@ -40,6 +42,7 @@ pub type Dispatcher {
   claim every pub method except [report_success, report_failure] {
     rules.only_ends(old @plan.nodes, @plan.nodes, none)
   }
+  claim every method except [tell_time] { @now == old @now }
   // A step is blocked just if something that it needs has failed or is blocked.
   claim rules.blocks_the_doomed(@plan.nodes)
   claim @depths.agrees_with(@plan.nodes) and @chains.agrees_with(@plan)
@@ -68,7 +71,7 @@ pub proof fn has_no_cycle(build: Dispatcher, path: [Position]) {
 export fn Dispatcher.new(limits: Resources) -> Dispatcher {
   claim terminates
   claim never panics
-  claim result.plan.limits == limits and result.plan.nodes.is_empty()
+  claim result.plan.limits == limits and result.plan.nodes.is_empty() and result.now is none
 
   Dispatcher { plan: Plan.new(limits) }
 }
@@ -133,6 +136,27 @@ export fn Dispatcher.add_need(edit self, id: StepId, needed: StepId) fails Probl
   @unsettled.push(at)
   if @plan.nodes[need].state.is_lost() { block(edit @plan, edit @chains, edit @unsettled, [at]) }
   proof stays_settled(old self, @plan.nodes, @chains.lengths, @unsettled)
+}
+
+// Tells the time, in milliseconds from 0 to 2^62, on any clock that never goes back.
+export fn Dispatcher.tell_time(edit self, now_ms: Int) fails TimeProblem {
+  spec is_in_range = 0 <= now_ms <= 1 << 62
+  spec is_earlier = old @now is some(last) and now_ms < last
+
+  claim terminates
+  claim never panics
+  claim succeeds == (is_in_range and not is_earlier)
+  claim if fails problem {
+    if problem is :out_of_range { not is_in_range } else { is_earlier }
+  }
+
+  claim if fails { identical(self, old self) }
+  claim if succeeds { @now is some(now) and now == now_ms }
+  claim identical(self, Dispatcher { ..old self, now: @now })
+
+  now = Time.of(now_ms) else fail :out_of_range
+  if @now is some(last) and now < last { fail :earlier_than_last }
+  @now = now
 }
 
 // Makes one decision. Call it again until it says to wait, or that the build is over.

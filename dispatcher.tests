@@ -292,3 +292,14 @@ test "a cycle is found however many other steps hang on either end" {
   expect build.add_need(4, 3) succeeds
   expect build.add_need(1, 4) fails :cycle([4, 3, 2, 1])
 }
+
+test "a time is refused if it's out of range or earlier than the last, and isn't kept" {
+  var build = build_of([])
+  for time in [-1, (1 << 62) + 1, Int.min_value(), Int.max_value()] {
+    expect build.tell_time(time) fails :out_of_range
+  }
+
+  for time in [0, 150, 150] { build.tell_time(time) }
+  for time in [0, 149] { expect build.tell_time(time) fails :earlier_than_last }
+  expect build.tell_time(1 << 62) succeeds
+}

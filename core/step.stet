@@ -1,7 +1,7 @@
 // The data that the caller and the library exchange.
 //
-// No type here has a range, because a C++ caller that broke one would be aborted. Every number is
-// either accepted or refused with a Problem.
+// No type that the caller passes has a range, because a C++ caller that broke one would be aborted.
+// Every number is either accepted or refused.
 
 // The caller's name for a step, such as an asset's id or a hash of its path. Receipts
 // mention it, so it has to be the same from one build to the next.
@@ -68,6 +68,13 @@ pub type Problem =
   | cycle(List<StepId>)     // Each of these steps needs the next, and the last needs the first.
   | not_running(StepId)
   | already_started(StepId)  // It has been launched or skipped, so it's too late for a new need.
+
+// A time that has been accepted, in milliseconds. The caller passes a plain Int.
+pub type Time = Int where 0 <= it <= 1 << 62
+
+// Why a time was refused. This is apart from Problem, so that a caller's `switch` over that stays
+// complete.
+pub type TimeProblem = out_of_range | earlier_than_last
 
 // A chain's length, a step's depth or a tree's height has overflowed, which would take billions of
 // steps or calls.

@@ -71,6 +71,14 @@ struct Refused : std::runtime_error {
   }
 };
 
+// A time was refused, and changed nothing. It isn't a kind of Refused, so that a caller's `switch`
+// over those stays complete.
+struct RefusedTime : std::runtime_error {
+  enum Kind { out_of_range, earlier_than_last } kind;
+
+  RefusedTime(Kind why, const std::string &message) : runtime_error(message), kind(why) {}
+};
+
 // One build. Only one thread at a time may use it.
 class Dispatcher {
  public:
@@ -87,6 +95,15 @@ class Dispatcher {
   }
 
   void add_need(StepId id, StepId needed) { check(dispatcher_Dispatcher_add_need(&handle_, id, needed)); }
+
+  void tell_time(std::int64_t now_ms) {
+    dispatcher_NothingOrTimeProblem result = dispatcher_Dispatcher_tell_time(&handle_, now_ms);
+    if (result.kind == dispatcher_NothingOrTimeProblem_ok) return;
+    if (result.failed == dispatcher_TimeProblem_out_of_range) {
+      throw RefusedTime(RefusedTime::out_of_range, "a time isn't from 0 to 2^62: " + std::to_string(now_ms));
+    }
+    throw RefusedTime(RefusedTime::earlier_than_last, "a time is earlier than the last: " + std::to_string(now_ms));
+  }
 
   Action next() {
     dispatcher_Action action = dispatcher_Dispatcher_next(&handle_);

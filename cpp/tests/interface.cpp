@@ -106,6 +106,24 @@ static void refusals_are_thrown() {
   EXPECT(is(build.next(), Action::launch, 1));
 }
 
+static std::optional<RefusedTime::Kind> refusal_of(Dispatcher &build, std::int64_t time) {
+  try {
+    build.tell_time(time);
+  } catch (const RefusedTime &refused) {
+    return refused.kind;
+  }
+  return std::nullopt;
+}
+
+static void bad_times_are_thrown() {
+  const std::int64_t latest = std::int64_t(1) << 62;
+  Dispatcher build({4, 100});
+  EXPECT(refusal_of(build, -1) == RefusedTime::out_of_range);
+  EXPECT(refusal_of(build, latest + 1) == RefusedTime::out_of_range);
+  EXPECT(!refusal_of(build, latest));
+  EXPECT(refusal_of(build, latest - 1) == RefusedTime::earlier_than_last);
+}
+
 int main() {
   runs_in_order_within_limits();
   the_longest_goes_first();
@@ -113,4 +131,5 @@ int main() {
   a_receipt_lets_the_next_build_skip();
   a_discovered_step_is_waited_for();
   refusals_are_thrown();
+  bad_times_are_thrown();
 }
