@@ -16,6 +16,7 @@ import ./core/step {
   Fingerprint, Problem, Receipt, Resources, State, Step, StepId, Time, TimeProblem,
   count_overflowed,
 }
+import ./core/timeline { Run, Timeline }
 
 // What the caller should do now.
 pub type Action =
@@ -31,6 +32,7 @@ pub type Dispatcher {
   depths: Depths = Depths.new(),
   chains: Chains = Chains.new(),
   queue: Queue = Queue.new(),
+  timeline: Timeline = Timeline.new(),
   unsettled: List<Position> = [],  // Steps whose entries in the queue may be out of date.
   now: Time? = none,               // The time that was last told.
 }
@@ -300,6 +302,11 @@ fn Dispatcher.launch(edit self, at: Position) {
 
   @queue.remove(at)
   @plan.start(at)
+  step = @plan.nodes[at].step
+  @timeline.start(
+    Run { position: at, resources: step.resources },
+    Int(@now else 0) + step.duration_ms,
+  )
 }
 
 // Brings the queue up to date with all that has been added and reported.
@@ -371,6 +378,7 @@ export fn Dispatcher.report_success(edit self, id: StepId, output: Fingerprint) 
 
   at = @plan.find_running(id)
   @plan.finish(at, :succeeded(output))
+  @timeline.finish(at)
   @unsettled.extend(@plan.dependents[at])
   Receipt { sources: @plan.nodes[at].step.sources, inputs: @plan.inputs(at), output }
 }
@@ -392,6 +400,7 @@ export fn Dispatcher.report_failure(edit self, id: StepId) fails Problem {
 
   at = @plan.find_running(id)
   @plan.finish(at, :failed)
+  @timeline.finish(at)
   block(edit @plan, edit @chains, edit @unsettled, @plan.dependents[at])
   proof stays_settled(old self, @plan.nodes, @chains.lengths, @unsettled)
 }
