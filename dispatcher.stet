@@ -13,18 +13,21 @@ import ./core/queue { Queue }
 import ./core/ranking { Entry }
 import ./core/rules { Chain }
 import ./core/step {
-  Fingerprint, Problem, Receipt, Resources, State, Step, StepId, Time, TimeProblem,
+  Fingerprint, Holder, Problem, Receipt, Resources, State, Step, StepId, Time, TimeProblem,
   count_overflowed,
 }
-import ./core/timeline { Run, Timeline }
+import ./core/timeline { Opening, Run, Timeline }
 
 // What the caller should do now.
 pub type Action =
   | launch(StepId)  // Start this step, and report how it ends. It already counts as running.
   | skip(StepId)    // This step is current. It already counts as done, so don't report it.
-  | wait            // Nothing can start until a running step has been reported.
+  | wait(Holder?)   // Nothing can start until a running step has been reported.
   | built           // Every step is done.
   | failed          // Some step has failed, and all that could be done without it has been.
+
+// The step that room is held for in one decision.
+type Hold { holder: Entry, opening: Opening }
 
 // One build.
 pub type Dispatcher {
@@ -163,8 +166,12 @@ export fn Dispatcher.tell_time(edit self, now_ms: Int) fails TimeProblem {
 
 // Makes one decision. Call it again until it says to wait, or that the build is over.
 //
-// It skips any ready step that's current. Otherwise, of the ready steps that fit, it launches the
-// one that heads the longest remaining chain, and in a tie, the one that was added first.
+// It skips any ready step that's current. Otherwise, of the ready steps that fit and aren't held
+// back, it launches the one that heads the longest remaining chain, and in a tie, the one that was
+// added first.
+//
+// If the best marked step that's ready doesn't fit, it's the holder. A step that ranks below it is
+// then held back, unless it fits in the room that the holder won't need.
 export fn Dispatcher.next(edit self) -> Action {
   claim terminates
   claim never panics except [count_overflowed, "deep recursion"]
@@ -204,11 +211,11 @@ export fn Dispatcher.next(edit self) -> Action {
   }
 
   // Otherwise there was nothing to launch or skip.
-  claim if result is :wait | :built | :failed {
+  claim if result is :wait(_) | :built | :failed {
     rules.only_moves(before, @plan.nodes, none) and rules.is_stalled(before, @plan.limits)
   }
 
-  claim if result is :wait {
+  claim if result is :wait(_) {
     any node in before { node.state is :running }
   }
 
@@ -227,7 +234,8 @@ export fn Dispatcher.next(edit self) -> Action {
   @settle()
   spec settled = @plan.nodes
   proof looks_the_same(before, settled, @plan.limits)
-  at = @best() else return @outcome()
+  hold = @hold()
+  at = @best(hold) else return @outcome(hold)
   id = @plan.nodes[at].step.id
   prove @plan.position_of(id) == at
   if @plan.current_output(at) is some(output) {
@@ -240,8 +248,14 @@ export fn Dispatcher.next(edit self) -> Action {
   :launch(id)
 }
 
+fn Dispatcher.hold(self) -> Hold? {
+  holder = try @queue.best_marked()
+  if holder.resources.fits_in(@plan.free) { return none }
+  Hold { holder, opening: @timeline.opening_for(holder.resources, @plan.free) }
+}
+
 // Returns the step to skip or launch, if there is one.
-fn Dispatcher.best(self) -> Position? {
+fn Dispatcher.best(self, hold: Hold?) -> Position? {
   spec nodes = @plan.nodes
 
   proved require @unsettled.is_empty()
@@ -262,22 +276,32 @@ fn Dispatcher.best(self) -> Position? {
     )
   }
 
-  @queue.best_within(@plan.free)?.position
+  first = try @queue.best_within(@plan.free)
+  held = hold else return first.position
+  if first.outranks(held.holder) { return first.position }
+
+  // All that fits ranks below the holder.
+  @queue.best_within(@plan.free.capped_by(held.opening.spare))?.position
 }
 
 // Says how the build stands when there's nothing to skip or launch.
-fn Dispatcher.outcome(self) -> Action {
+fn Dispatcher.outcome(self, hold: Hold?) -> Action {
   spec nodes = @plan.nodes
 
   proved require rules.is_stalled(nodes, @plan.limits)
-  claim result is :wait | :built | :failed
-  claim (result is :wait) == any node in nodes { node.state is :running }
+  claim result is :wait(_) | :built | :failed
+  claim (result is :wait(_)) == any node in nodes { node.state is :running }
   claim (result is :built) == every node in nodes { rules.is_done(node.state) }
   claim if result is :failed {
     rules.has_failure(nodes) and every node in nodes { node.state is not :pending }
   }
 
-  if @plan.running_count > 0 { return :wait }
+  if hold is some(held) {
+    step = @plan.nodes[held.holder.position].step.id
+    return :wait(Holder { step, due_ms: held.opening.due_ms })
+  }
+
+  if @plan.running_count > 0 { return :wait(none) }
 
   // All the room is free and every step fits in that, so none is ready.
   prove rules.processors_in_use(nodes) == 0 and rules.memory_in_use(nodes) == 0
@@ -337,13 +361,20 @@ fn Dispatcher.settle_one(edit self) {
   }
 }
 
-// A skip takes no room. It goes ahead of every launch, since it may make a better step ready.
+// A skip takes no room, and holds none. It goes ahead of every launch, since it may make a better
+// step ready.
 fn entry_for(plan: Plan, at: Position, chain: Int) -> Entry {
   proved require at < plan.nodes.size and plan.nodes[at].is_ready()
   claim result.position == at and is_settled(plan.nodes[at], plan.nodes, chain, result)
 
   if plan.current_output(at) is none {
-    return Entry { position: at, priority: chain, resources: plan.nodes[at].step.resources }
+    step = plan.nodes[at].step
+    return Entry {
+      position: at,
+      priority: chain,
+      resources: step.resources,
+      is_marked: step.may_hold_room,
+    }
   }
 
   Entry {

@@ -14,6 +14,8 @@ fn Step.taking(self, processors: u32, memory: u64) -> Step {
 
 fn Step.lasting(self, duration_ms: u32) -> Step { Step { ..self, duration_ms } }
 
+fn Step.marked(self) -> Step { Step { ..self, may_hold_room: true } }
+
 // The step as it is after a build in which each step's output was the hash of its id.
 fn Step.built_before(self) -> Step {
   inputs = @needs.map(need => Input { step: need, output: hash(need) })
@@ -46,10 +48,10 @@ test "a step waits for all that it needs, even if those are listed later or twic
   var build = build_of([job(30, [20, 10, 20]), job(10), job(20)])
   expect build.launch_all() == [10, 20]
   build.finish(20)
-  expect build.next() == :wait and build.state(30) == :pending
+  expect build.next() == :wait(none) and build.state(30) == :pending
   build.finish(10)
   expect build.launch_all() == [30] and build.state(30) == :running
-  expect build.next() == :wait
+  expect build.next() == :wait(none)
   build.finish(30)
   expect build.next() == :built
 }
@@ -65,7 +67,7 @@ test "running steps stay within the memory limit" {
   var build = build_of([job(1).taking(1, 60), job(2).taking(1, 41), job(3).taking(1, 40)])
   expect build.launch_all() == [1, 3]
   build.finish(3)
-  expect build.next() == :wait
+  expect build.next() == :wait(none)
   build.finish(1)
   expect build.launch_all() == [2]
 }
@@ -107,7 +109,7 @@ test "a failure blocks all that needs it, and the rest goes on in the room that 
   expect build.launch_all() == [1]
   build.report_failure(1)
   expect [1, 2, 3, 4].map(id => build.state(StepId(id))) == [:failed, :blocked, :blocked, :pending]
-  expect build.launch_all() == [4] and build.next() == :wait
+  expect build.launch_all() == [4] and build.next() == :wait(none)
   build.finish(4)
   expect build.next() == :failed
   expect build.finish(1) fails :not_running(1)
@@ -186,7 +188,7 @@ test "a receipt says what the step read and wrote" {
 test "a step is skipped if its need ran again and came out the same" {
   is_same = each(true, false)
   var build = build_of([job(1), job(2, [1]).built_before()])
-  expect build.next() == :launch(1) and build.next() == :wait
+  expect build.next() == :launch(1) and build.next() == :wait(none)
   _ = build.report_success(1, Fingerprint { high: if is_same { 0 } else { 1 }, low: 1 })
   expect build.next() == if is_same { :skip(2) } else { :launch(2) }
 }
@@ -234,7 +236,7 @@ test "a step waits for work that its need discovered, whether that ran or was sk
   build.add_need(9, 3)
   expect build.launch_all() == [2, 3]
   build.finish(3)
-  expect build.next() == :wait
+  expect build.next() == :wait(none)
   build.finish(2)
   expect build.launch_all() == [9]
 }
@@ -302,4 +304,108 @@ test "a time is refused if it's out of range or earlier than the last, and isn't
   for time in [0, 150, 150] { build.tell_time(time) }
   for time in [0, 149] { expect build.tell_time(time) fails :earlier_than_last }
   expect build.tell_time(1 << 62) succeeds
+}
+
+// The steps of the tests about holding room.
+const a: StepId = 1
+const b: StepId = 2
+const c: StepId = 3
+const d: StepId = 4
+const e: StepId = 5
+const h: StepId = 8
+const j: StepId = 9
+
+fn sized(id: StepId, processors: u32, duration_ms: u32, memory: u64 = 0) -> Step {
+  job(id).taking(processors, memory).lasting(duration_ms)
+}
+
+fn waiting_for(step: StepId, due_ms: Int) -> Action { :wait(Holder { step, due_ms }) }
+
+// Step A has run on two of the four processors since the time 0, and should end at 100.
+fn usual_start() -> Dispatcher {
+  var build = build_of([sized(a, 2, 100)])
+  build.tell_time(0)
+  expect build.next() == :launch(a)
+  build
+}
+
+test "a marked step holds room until it's launched" {
+  var build = usual_start()
+  build.add([sized(h, 4, 500).marked(), sized(b, 1, 200)])
+  expect build.next() == waiting_for(h, 100)
+  build.tell_time(100)
+  build.finish(a)
+  expect build.next() == :launch(h) and build.next() == :wait(none)
+}
+
+test "an unmarked step holds nothing" {
+  var build = usual_start()
+  build.add([sized(h, 4, 500), sized(b, 1, 200)])
+  expect build.next() == :launch(b) and build.next() == :wait(none)
+}
+
+test "a step may take the processors that the holder won't need" {
+  var build = usual_start()
+  build.add([sized(h, 3, 500).marked(), sized(b, 1, 300), sized(c, 1, 200)])
+  expect build.next() == :launch(b) and build.next() == waiting_for(h, 100)
+}
+
+test "a step may take the memory that the holder won't need" {
+  var build = build_of([sized(a, 1, 100, 60)])
+  build.tell_time(0)
+  expect build.next() == :launch(a)
+  build.add([
+    sized(h, 1, 500, 80).marked(),
+    sized(b, 1, 300, 21),
+    sized(c, 1, 200, 20),
+    sized(d, 1, 150, 1),
+  ])
+  expect build.next() == :launch(c) and build.next() == waiting_for(h, 100)
+}
+
+test "the due time stays as it was when steps run late" {
+  var build = build_of([a, b, c, d].map(id => sized(id, 1, 100)))
+  build.tell_time(0)
+  expect build.launch_all() == [a, b, c, d]
+  build.add([sized(h, 3, 500).marked(), sized(e, 1, 0)])
+  build.tell_time(150)
+  build.finish(a)
+  expect build.next() == waiting_for(h, 100)
+  expect build.tell_time(149) fails :earlier_than_last
+  build.report_failure(d)
+  expect build.next() == waiting_for(h, 100)
+  build.finish(b)
+  expect build.next() == :launch(h) and build.next() == :wait(none)
+}
+
+test "a holder that gains a need releases the room" {
+  var build = usual_start()
+  build.add([sized(h, 4, 500).marked(), sized(b, 1, 200)])
+  expect build.next() == waiting_for(h, 100)
+  build.add_need(h, a)
+  expect build.next() == :launch(b) and build.next() == :wait(none)
+}
+
+test "a mark isn't an input, and a step that's current holds nothing" {
+  var build = usual_start()
+  build.add([sized(h, 4, 500).built_before().marked(), sized(b, 1, 200)])
+  expect build.next() == :skip(h) and build.next() == :launch(b) and build.next() == :wait(none)
+}
+
+test "a skip is never held back" {
+  var build = usual_start()
+  build.add([sized(h, 4, 500).marked(), sized(b, 1, 200).built_before()])
+  expect build.next() == :skip(b) and build.next() == waiting_for(h, 100)
+}
+
+test "there's no holder while the best marked step fits" {
+  var build = usual_start()
+  build.add([sized(j, 1, 700).marked(), sized(h, 4, 500).marked()])
+  expect build.next() == :launch(j) and build.next() == waiting_for(h, 700)
+}
+
+test "the latest time and the longest duration don't overflow" {
+  var build = build_of([sized(a, 2, u32.max_value()), sized(h, 4, 1).marked()])
+  build.tell_time(1 << 62)
+  expect build.next() == :launch(a) and build.next() == waiting_for(h, (1 << 62) + (1 << 32) - 1)
 }

@@ -8,6 +8,7 @@ pub type Queue {
   // A build's steps take only a few different numbers of processors, so we search each number's
   // ranking by memory. One ranking couldn't skip a mix of steps that are too large in either way.
   by_processors: Map<u32, Ranking> = Map(),
+  marked: Ranking = Ranking.new(),
 }
   // The rankings hold just what the slots do.
   claim every at, slot in @slots {
@@ -40,6 +41,7 @@ pub fn Queue.put(edit self, entry: Entry) {
   @remove(entry.position)
   @slots[entry.position] = entry
   @by_processors.get_or_insert(entry.resources.processors, Ranking.new()).insert(entry)
+  if entry.is_marked { @marked.insert(entry) }
 }
 
 // Removes a step, if it's here.
@@ -52,7 +54,11 @@ pub fn Queue.remove(edit self, position: Size) {
   edit ranking = @by_processors.get(processors) else panic("every entry is in a ranking")
   ranking.remove(entry)
   if ranking.is_empty() { _ = @by_processors.swap_remove(processors) }
+  if entry.is_marked { @marked.remove(entry) }
 }
+
+// Returns the marked entry of highest rank, whether or not it fits.
+pub fn Queue.best_marked(self) -> Entry? { @marked.first() }
 
 // Returns the entry of highest rank among those that fit.
 pub fn Queue.best_within(self, room: Resources) -> Entry? {

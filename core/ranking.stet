@@ -6,7 +6,7 @@
 
 import ./step { Resources, count_overflowed }
 
-pub data Entry { position: Size, priority: Int, resources: Resources }
+pub data Entry { position: Size, priority: Int, resources: Resources, is_marked: Bool = false }
 
 // The higher priority goes first, and in a tie, the step that was added first.
 pub fn Entry.outranks(self, other: Entry) -> Bool {
@@ -58,6 +58,8 @@ pub fn Ranking.remove(edit self, entry: Entry) {
   remove(edit @root, entry)
   proof sound_is_shallow(@root)
 }
+
+pub fn Ranking.first(self) -> Entry? { best_of(@root) }
 
 // Returns the entry of highest rank that takes no more than `memory`.
 pub fn Ranking.first_within(self, memory: u64) -> Entry? {

@@ -17,6 +17,11 @@ pub fn Resources.fits_in(self, room: Resources) -> Bool {
   @processors <= room.processors and @memory <= room.memory
 }
 
+// The most that fits in both.
+pub fn Resources.capped_by(self, other: Resources) -> Resources {
+  Resources { processors: min(@processors, other.processors), memory: min(@memory, other.memory) }
+}
+
 // A 128-bit hash of some contents, made by the caller. The library only compares them.
 pub data Fingerprint { high: u64, low: u64 }
 
@@ -35,7 +40,13 @@ pub data Step {
   sources: Fingerprint,
   last_run: Receipt? = none,            // From its last success, if it has had one.
   output_on_disk: Fingerprint? = none,  // Its output as it is now, or none if that's missing.
+  // Marks it as a step that may hold room for itself while it doesn't fit. This isn't an input.
+  may_hold_room: Bool = false,
 }
+
+// The marked step that room is being held for, and when enough of it is expected to be free. That
+// time may have passed.
+pub data Holder { step: StepId, due_ms: Int }
 
 pub type State =
   | pending

@@ -2,13 +2,15 @@
 // stores only what it was told, and works everything else out again each time.
 
 import random
-import /core/step { Fingerprint, Input, Problem, Receipt, Resources, State, Step, StepId }
+import /core/step { Fingerprint, Holder, Input, Problem, Receipt, Resources, State, Step, StepId }
 import /dispatcher { Action, Dispatcher }
 
 type Model {
   limits: Resources,
   steps: Map<StepId, Step> = Map(),
   started: Map<StepId, State> = Map(),
+  now: Int? = none,
+  launches: List<(StepId, Int)> = [],  // In order, each with the time that was last told by then.
 }
 
 fn Model.step(self, id: StepId) -> Step { @steps.get(id) else panic("the model has no such step") }
@@ -47,6 +49,37 @@ fn chain(step: Step, pending: [Step]) -> Int {
   Int(step.duration_ms) + (after.max() else 0)
 }
 
+// An amount of room, which may be more than the limits or less than nothing.
+data Room { processors: Int, memory: i128 }
+
+fn Model.room_beside(self, steps: [Step]) -> Room {
+  Room {
+    processors: Int(@limits.processors) - steps.sum(step => Int(step.resources.processors)),
+    memory: i128(@limits.memory) - steps.sum(step => i128(step.resources.memory)),
+  }
+}
+
+fn Room.fits(self, step: Step) -> Bool {
+  step.resources.processors <= @processors and step.resources.memory <= @memory
+}
+
+// The running steps with their expected ends, in that order, and in a tie, in the order of launch.
+fn Model.expected_ends(self) -> List<(Step, Int)> {
+  running = @launches.filter(((id, _)) => @state(id) == :running)
+  running.map(((id, time)) => (@step(id), time + @step(id).duration_ms)).sorted_by(run => run.1)
+}
+
+// The due time and the spare room of a step that doesn't fit.
+fn Model.opening(self, holder: Step) -> (Int, Room) {
+  runs = @expected_ends()
+  for i, (_, end) in runs {
+    left = runs[i + 1..].map(run => run.0)
+    if @room_beside(left).fits(holder) { return (end, @room_beside(left + [holder])) }
+  }
+
+  panic("the holder can never fit")
+}
+
 fn Model.next(edit self) -> Action {
   pending = @in_state(:pending)
   ready = pending.filter(step => @inputs(step).size == step.needs.size)
@@ -57,18 +90,21 @@ fn Model.next(edit self) -> Action {
   }
 
   running = @in_state(:running)
-  fitting = ready.filter(step => {
-    together = (running + [step]).map(each => each.resources)
-    together.sum(each => Int(each.processors)) <= @limits.processors
-      and together.sum(each => i128(each.memory)) <= @limits.memory
-  })
+  free = @room_beside(running)
+  var allowed = ready.sorted_by(step => -chain(step, pending)), holder: Holder? = none
+  if allowed.find_where(step => step.may_hold_room) is some(rank) and not free.fits(allowed[rank]) {
+    (due_ms, spare) = @opening(allowed[rank])
+    holder = Holder { step: allowed[rank].id, due_ms }
+    allowed = allowed[..rank] + allowed[rank + 1..].filter(step => spare.fits(step))
+  }
 
-  if fitting.min_by(step => -chain(step, pending)) is some(step) {
+  if allowed.first_where(step => free.fits(step)) is some(step) {
     @started[step.id] = :running
+    @launches.push((step.id, @now else 0))
     return :launch(step.id)
   }
 
-  if not running.is_empty() { return :wait }
+  if not running.is_empty() { return :wait(holder) }
   if @in_state(:failed).is_empty() { :built } else { :failed }
 }
 
@@ -127,6 +163,7 @@ type Trial {
   model: Model,
   durations: List<u32>,  // Its steps take one of these, so that chains often tie.
   hashes: (Fingerprint, Fingerprint),
+  marks_in_eight: Int,
 }
 
 const all_limits: List<Resources> = [
@@ -146,7 +183,7 @@ const all_durations: List<List<u32>> = [
   [1, 1 << 31, u32.max_value() - 1, u32.max_value()],
 ]
 
-fn Trial.new(seed: u64, limits: Resources) -> Trial {
+fn Trial.new(seed: u64, limits: Resources, marks_in_eight: Int) -> Trial {
   var rng = random.new(seed)
   durations = all_durations[rng.below(all_durations.size)]
 
@@ -160,7 +197,7 @@ fn Trial.new(seed: u64, limits: Resources) -> Trial {
   }
 
   build = Dispatcher.new(limits)
-  Trial { rng, build, model: Model { limits }, durations, hashes: (usual, rare) }
+  Trial { rng, build, model: Model { limits }, durations, hashes: (usual, rare), marks_in_eight }
 }
 
 // There are only two, so that they often match.
@@ -204,6 +241,7 @@ fn Trial.some_step(edit self, id: StepId, earlier: [StepId]) -> Step {
     sources: @some_hash(),
     last_run: if @rng.below(2) == 0 { receipt } else { none },
     output_on_disk: if @rng.below(8) > 0 { @some_hash() } else { none },
+    may_hold_room: @rng.below(8) < @marks_in_eight,
   }
 }
 
@@ -313,6 +351,26 @@ fn Trial.end_a_step(edit self) {
   }
 }
 
+// The time mostly moves on by one of the durations, so that steps often end just at a due time.
+fn Trial.tell_time(edit self) {
+  last = @model.now else 0
+  time = match @rng.below(24) {
+    0 => 1 << 62
+    1..=3 => last - 1
+    4..=11 => last + @rng.below(2)
+    else => last + @durations[@rng.below(@durations.size)]
+  }
+
+  if time < 0 or time > 1 << 62 {
+    expect @build.tell_time(time) fails :out_of_range
+  } else if time < last {
+    expect @build.tell_time(time) fails :earlier_than_last
+  } else {
+    @build.tell_time(time)
+    @model.now = time
+  }
+}
+
 fn Trial.compare_states(self) {
   for id, _ in @model.steps { expect @build.state(id) == @model.state(id) }
 }
@@ -325,14 +383,15 @@ fn Trial.decide(edit self) -> Action {
 }
 
 test "every decision is the one that the spec's rules give" (seed: u64) {
-  var trial = Trial.new(seed, each(all_limits))
+  var trial = Trial.new(seed, each(all_limits), each(0, 3))
   trial.add_steps(14)
-  for _ in 0..60 {
-    match trial.rng.below(13) {
+  for _ in 0..65 {
+    match trial.rng.below(14) {
       0 => trial.add_steps(1 + trial.rng.below(3))
       1..=4 => trial.add_need()
       5..=7 => trial.end_a_step()
       8 => trial.report_wrongly()
+      9 => trial.tell_time()
       else => _ = trial.decide()
     }
 
@@ -342,7 +401,10 @@ test "every decision is the one that the spec's rules give" (seed: u64) {
   loop {
     match trial.decide() {
       :launch(_) | :skip(_) => {}
-      :wait => trial.end_a_step()
+      :wait(_) => {
+        if trial.rng.below(2) == 0 { trial.tell_time() }
+        trial.end_a_step()
+      }
       :built | :failed => break
     }
   }
