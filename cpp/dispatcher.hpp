@@ -7,6 +7,7 @@
 #include <optional>
 #include <stdexcept>
 #include <string>
+#include <tuple>
 #include <utility>
 #include <vector>
 
@@ -39,11 +40,19 @@ struct Step {
   Fingerprint sources = {};  // Its command, tool and files, apart from its needs' outputs.
   std::optional<Receipt> last_run;
   std::optional<Fingerprint> output_on_disk;
+  bool may_hold_room = false;  // Marks it as a step that may hold room for itself while it doesn't fit.
 };
 
 struct Action {
   enum Kind { launch, skip, wait, built, failed } kind;
   StepId step = 0;  // Only for launch and skip.
+
+  using Holder = dispatcher_Holder;
+  std::optional<Holder> holder = std::nullopt;  // Only for wait: the `step` that holds room, and its `due_ms`.
+
+  // With the traits at the end of this file, these let `auto [kind, step] = build.next()` leave out `holder`.
+  template <std::size_t i> auto &get() { return std::get<i>(std::tie(kind, step)); }
+  template <std::size_t i> auto &get() const { return std::get<i>(std::tie(kind, step)); }
 };
 
 enum class State {
@@ -110,7 +119,9 @@ class Dispatcher {
     switch (action.kind) {
       case dispatcher_Action_launch: return {Action::launch, action.launch};
       case dispatcher_Action_skip: return {Action::skip, action.skip};
-      case dispatcher_Action_wait: return {Action::wait};
+      case dispatcher_Action_wait:
+        if (action.wait.is_some) return {Action::wait, 0, action.wait.value};
+        return {Action::wait};
       case dispatcher_Action_built: return {Action::built};
       case dispatcher_Action_failed: return {Action::failed};
     }
@@ -162,6 +173,7 @@ class Dispatcher {
       lent.last_run.value.output = last->output;
     }
     if (step.output_on_disk) lent.output_on_disk = {true, *step.output_on_disk};
+    lent.may_hold_room = step.may_hold_room;
     return lent;
   }
 
@@ -192,3 +204,9 @@ class Dispatcher {
 };
 
 }  // namespace dispatch
+
+template <>
+struct std::tuple_size<dispatch::Action> : std::integral_constant<std::size_t, 2> {};
+template <std::size_t i>
+struct std::tuple_element<i, dispatch::Action>
+    : std::tuple_element<i, std::tuple<dispatch::Action::Kind, dispatch::StepId>> {};

@@ -124,6 +124,42 @@ static void bad_times_are_thrown() {
   EXPECT(refusal_of(build, latest - 1) == RefusedTime::earlier_than_last);
 }
 
+static void a_wait_names_the_holder() {
+  const std::int64_t start = std::int64_t(1) << 40;
+  Step first = job(1, {}, {2, 0}), large = job(UINT64_MAX, {}, {4, 0});
+  first.duration_ms = 100;
+  large.may_hold_room = true;
+  Dispatcher build({4, 100});
+  build.tell_time(start);
+  build.add({first, large, job(2, {UINT64_MAX})});
+  EXPECT(is(build.next(), Action::launch, 1));
+  Action held = build.next();
+  EXPECT(is(held, Action::wait) && held.holder);
+  EXPECT(held.holder->step == UINT64_MAX && held.holder->due_ms == start + 100);
+  build.report_success(1, {});
+  EXPECT(is(build.next(), Action::launch, UINT64_MAX));
+  Action unheld = build.next();
+  EXPECT(is(unheld, Action::wait) && !unheld.holder);
+}
+
+// What a caller could write before there were marks has to compile still, with no warning.
+static void older_callers_still_work() {
+  Dispatcher build({4, 100});
+  build.add({Step{1, {}, {1, 0}, 5, {}, std::nullopt, std::nullopt}});
+  auto [kind, step] = build.next();
+  const auto &[next_kind, no_step] = build.next();
+  EXPECT(is(Action{kind, step}, Action::launch, 1) && next_kind == Action::wait && no_step == 0);
+
+  switch (Refused(Refused::cycle, "", {}).kind) {
+    case Refused::cycle: break;
+    case Refused::duplicate_step:
+    case Refused::unknown_step:
+    case Refused::exceeds_limits:
+    case Refused::not_running:
+    case Refused::already_started: EXPECT(false);
+  }
+}
+
 int main() {
   runs_in_order_within_limits();
   the_longest_goes_first();
@@ -132,4 +168,6 @@ int main() {
   a_discovered_step_is_waited_for();
   refusals_are_thrown();
   bad_times_are_thrown();
+  a_wait_names_the_holder();
+  older_callers_still_work();
 }
