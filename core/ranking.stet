@@ -6,7 +6,13 @@
 
 import ./step { Resources, count_overflowed }
 
-pub data Entry { position: Size, priority: Int, resources: Resources, is_marked: Bool = false }
+pub data Entry {
+  position: Size,
+  priority: Int,
+  resources: Resources,
+  duration_ms: u32 = 0,
+  is_marked: Bool = false,
+}
 
 // The higher priority goes first, and in a tie, the step that was added first.
 pub fn Entry.outranks(self, other: Entry) -> Bool {
