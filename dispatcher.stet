@@ -143,7 +143,8 @@ export fn Dispatcher.add_need(edit self, id: StepId, needed: StepId) fails Probl
   proof stays_settled(old self, @plan.nodes, @chains.lengths, @unsettled)
 }
 
-// Tells the time, in milliseconds from 0 to 2^62, on any clock that never goes back.
+// Tells the time, in milliseconds from 0 to 2^62, on any clock that never goes back. Do that
+// before each call of `next`. Until it has been told, no step is short enough to pass a holder.
 export fn Dispatcher.tell_time(edit self, now_ms: Int) fails TimeProblem {
   spec is_in_range = 0 <= now_ms <= 1 << 62
   spec is_earlier = old @now is some(last) and now_ms < last
@@ -171,7 +172,8 @@ export fn Dispatcher.tell_time(edit self, now_ms: Int) fails TimeProblem {
 // added first.
 //
 // If the best marked step that's ready doesn't fit, it's the holder. A step that ranks below it is
-// then held back, unless it fits in the room that the holder won't need.
+// then held back, unless it fits in the room that the holder won't need, or should end before the
+// holder is due.
 export fn Dispatcher.next(edit self) -> Action {
   claim terminates
   claim never panics except [count_overflowed, "deep recursion"]
@@ -281,7 +283,11 @@ fn Dispatcher.best(self, hold: Hold?) -> Position? {
   if first.outranks(held.holder) { return first.position }
 
   // All that fits ranks below the holder.
-  @queue.best_within(@plan.free.capped_by(held.opening.spare))?.position
+  beside = @queue.best_within(@plan.free.capped_by(held.opening.spare))
+  now = @now else return beside?.position
+  short =
+    @queue.best_short_within(@plan.free, held.opening.due_ms - now) else return beside?.position
+  if beside is some(rival) and rival.outranks(short) { rival.position } else { short.position }
 }
 
 // Says how the build stands when there's nothing to skip or launch.
@@ -373,6 +379,7 @@ fn entry_for(plan: Plan, at: Position, chain: Int) -> Entry {
       position: at,
       priority: chain,
       resources: step.resources,
+      duration_ms: step.duration_ms,
       is_marked: step.may_hold_room,
     }
   }

@@ -344,6 +344,43 @@ test "an unmarked step holds nothing" {
   expect build.next() == :launch(b) and build.next() == :wait(none)
 }
 
+test "a step that should end strictly before the due time may use the held room" {
+  var build = usual_start()
+  build.tell_time(40)
+  build.add([sized(h, 4, 500).marked(), sized(b, 1, 60), sized(c, 1, 59)])
+  expect build.next() == :launch(c) and build.next() == waiting_for(h, 100)
+}
+
+test "no step is short until a time has been told, and a refused one doesn't count" {
+  var build = build_of([sized(a, 2, 100)])
+  expect build.next() == :launch(a)
+  build.add([sized(h, 4, 500).marked(), sized(b, 1, 60), sized(c, 1, 59)])
+  expect build.next() == waiting_for(h, 100)
+  expect build.tell_time(-1) fails :out_of_range
+  expect build.next() == waiting_for(h, 100)
+}
+
+test "a step that ranks above the holder launches, even if that delays it" {
+  var build = usual_start()
+  build.add([sized(h, 4, 500).marked(), sized(b, 1, 200)])
+  expect build.next() == waiting_for(h, 100)
+  build.add([sized(c, 1, 600)])
+  expect build.launch_all() == [c, b] and build.next() == waiting_for(h, 600)
+  build.add([sized(j, 4, 700).marked()])
+  expect build.next() == waiting_for(j, 600)
+}
+
+test "a step that was ready before any marked one can be short too" {
+  var build = build_of([sized(a, 2, 100), sized(b, 1, 50), sized(c, 1, 40), sized(d, 3, 30)])
+  build.tell_time(0)
+  expect build.next() == :launch(a)
+  build.add([sized(h, 4, 500).marked()])
+  expect build.launch_all() == [b, c]
+  build.finish(b)
+  build.finish(c)
+  expect build.next() == waiting_for(h, 100)
+}
+
 test "a step may take the processors that the holder won't need" {
   var build = usual_start()
   build.add([sized(h, 3, 500).marked(), sized(b, 1, 300), sized(c, 1, 200)])

@@ -1,6 +1,7 @@
 // The ready steps, from which the best one that fits is chosen.
 
 import ./ranking { Entry, Ranking, is_no_worse }
+import ./size_tree { SizeTree }
 import ./step { Resources }
 
 pub type Queue {
@@ -9,6 +10,8 @@ pub type Queue {
   // ranking by memory. One ranking couldn't skip a mix of steps that are too large in either way.
   by_processors: Map<u32, Ranking> = Map(),
   marked: Ranking = Ranking.new(),
+  // All the entries again, from the first marked one on. A build with no marks doesn't pay for it.
+  by_size: SizeTree? = none,
 }
   // The rankings hold just what the slots do.
   claim every at, slot in @slots {
@@ -39,9 +42,20 @@ pub fn Queue.put(edit self, entry: Entry) {
   claim @slots == (old @slots).with_item_at(entry.position, entry)
 
   @remove(entry.position)
+  if entry.is_marked and @by_size is none { @by_size = size_tree_of(@slots) }
   @slots[entry.position] = entry
   @by_processors.get_or_insert(entry.resources.processors, Ranking.new()).insert(entry)
   if entry.is_marked { @marked.insert(entry) }
+  if edit @by_size is some(tree) { tree.insert(entry) }
+}
+
+fn size_tree_of(slots: [Entry?]) -> SizeTree {
+  var tree = SizeTree.new()
+  for slot in slots {
+    if slot is some(entry) { tree.insert(entry) }
+  }
+
+  tree
 }
 
 // Removes a step, if it's here.
@@ -55,6 +69,7 @@ pub fn Queue.remove(edit self, position: Size) {
   ranking.remove(entry)
   if ranking.is_empty() { _ = @by_processors.swap_remove(processors) }
   if entry.is_marked { @marked.remove(entry) }
+  if edit @by_size is some(tree) { tree.remove(entry) }
 }
 
 // Returns the marked entry of highest rank, whether or not it fits.
@@ -85,4 +100,10 @@ pub fn Queue.best_within(self, room: Resources) -> Entry? {
   }
 
   best
+}
+
+// The same, among those that take less than `time_ms`. Some entry has to be marked.
+pub fn Queue.best_short_within(self, room: Resources, time_ms: Int) -> Entry? {
+  tree = @by_size else panic("the first marked entry sorts them all by size")
+  tree.best_within(room, time_ms)
 }

@@ -35,7 +35,7 @@ pub data Step {
   id: StepId,
   needs: List<StepId> = [],  // The steps whose outputs this one reads, in any order.
   resources: Resources,
-  duration_ms: u32,  // How long it took before, or a guess. It only affects the order of launches.
+  duration_ms: u32,  // How long it took before, or a guess. It only affects when steps launch.
   // Covers all that the step reads apart from its needs' outputs: its command, tool and files.
   sources: Fingerprint,
   last_run: Receipt? = none,            // From its last success, if it has had one.

@@ -95,7 +95,9 @@ fn Model.next(edit self) -> Action {
   if allowed.find_where(step => step.may_hold_room) is some(rank) and not free.fits(allowed[rank]) {
     (due_ms, spare) = @opening(allowed[rank])
     holder = Holder { step: allowed[rank].id, due_ms }
-    allowed = allowed[..rank] + allowed[rank + 1..].filter(step => spare.fits(step))
+    allowed = allowed[..rank] + allowed[rank + 1..].filter(step => {
+      spare.fits(step) or (@now is some(now) and now + step.duration_ms < due_ms)
+    })
   }
 
   if allowed.first_where(step => free.fits(step)) is some(step) {
