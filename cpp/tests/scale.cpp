@@ -13,17 +13,21 @@
 
 using namespace dispatch;
 
-static const Resources limits = {32, 64'000};
+static const Resources usual_limits = {32, 64'000}, wide_limits = {64, 64'000};
 static std::mt19937_64 rng(1);
 
 // A build on a simulated clock. A step's id is its index in `steps`.
 struct Simulation {
+  const Resources limits;
   Dispatcher build{limits};
   std::vector<Step> steps;
   std::vector<bool> is_done;
-  std::size_t launched = 0, skipped = 0;
+  std::uint64_t now = 0;
+  std::size_t launched = 0, skipped = 0, holds = 0;
   std::function<void(StepId)> after_success = [](StepId) {};
   std::function<bool(StepId)> should_fail = [](StepId) { return false; };
+
+  explicit Simulation(Resources room = usual_limits) : limits(room) {}
 
   Step &new_step(std::vector<StepId> needs = {}) {
     Step &step = steps.emplace_back();
@@ -38,13 +42,15 @@ struct Simulation {
   Action::Kind run() {
     using Ending = std::pair<std::uint64_t, StepId>;
     std::priority_queue<Ending, std::vector<Ending>, std::greater<>> running;
-    std::uint64_t now = 0, processors = 0, memory = 0;
+    std::uint64_t processors = 0, memory = 0;
     for (;;) {
+      build.tell_time(now);
       Action action = build.next();
       if (action.kind == Action::built || action.kind == Action::failed) return action.kind;
 
       if (action.kind == Action::wait) {
         EXPECT(!running.empty());
+        if (action.holder) holds++;
         auto [time, id] = running.top();
         running.pop();
         now = time;
@@ -181,7 +187,7 @@ static void failures(StepId count) {
   const StepId sources = count / 2, tool = sources;
   for (StepId id = 0; id < sources; id++) sim.new_step().duration_ms += 1;
   Step &large = sim.new_step();
-  large.resources = limits;
+  large.resources = sim.limits;
   large.duration_ms = 0;
   for (StepId id = 0; id < sources; id++) sim.new_step({id, tool});
   sim.should_fail = [&](StepId id) { return id < sources; };
@@ -194,11 +200,65 @@ static void tied_failures(StepId count) {
   Simulation sim;
   const StepId sources = count / 2, tool = sources;
   for (StepId id = 0; id <= sources; id++) sim.new_step().duration_ms = 1;
-  sim.steps[tool].resources = limits;
+  sim.steps[tool].resources = sim.limits;
   for (StepId id = 0; id < sources; id++) sim.new_step({id, tool}).duration_ms = 1;
   sim.should_fail = [&](StepId id) { return id < sources; };
   sim.build.add(sim.steps);
   EXPECT(sim.run() == Action::failed && sim.launched == sources + 1);
+}
+
+// Makes one step in a hundred a large one that's marked, and runs the build.
+static void run_with_marks(Simulation &sim) {
+  for (StepId id = 0; id < sim.steps.size(); id += 100) {
+    sim.steps[id].resources = {std::uint32_t(8 + rng() % 57), rng() % 64'000};
+    sim.steps[id].may_hold_room = true;
+  }
+  sim.build.add(sim.steps);
+  sim.expect_all_run();
+  EXPECT(sim.holds > 0 || sim.steps.size() < 10'000);  // A small build may happen to hold nothing.
+}
+
+// The marked steps become ready all through the build.
+static void marks_in_layers(StepId count) {
+  Simulation sim(wide_limits);
+  for (StepId id = 0; id < count; id++) {
+    Step &step = sim.new_step(id % 3 ? std::vector<StepId>{rng() % id} : std::vector<StepId>{});
+    step.resources = {std::uint32_t(1 + rng() % 16), rng() % 16'000};
+  }
+  run_with_marks(sim);
+}
+
+// Nearly all are ready at once. Each is needed by one of a few long steps, so its rank says little
+// about its own duration. The marked ones are needed by the longest, so they rank first.
+static void crowd_behind_marks(StepId count, void (*resize)(Step &)) {
+  Simulation sim(wide_limits);
+  const StepId packs = count / 100, sources = count - packs;
+  for (StepId id = 0; id < sources; id++) resize(sim.new_step());
+  for (StepId pack = 0; pack < packs; pack++) sim.new_step().duration_ms = rng() % 1'000'000;
+  sim.steps.back().duration_ms = 10'000'000;
+  for (StepId id = 0; id < sources; id++) sim.steps[id % 100 ? sources + rng() % packs : count - 1].needs.push_back(id);
+  run_with_marks(sim);
+}
+
+static void marks_and_every_size(StepId count) {
+  crowd_behind_marks(count, [](Step &step) { step.resources = {std::uint32_t(rng() % 65), rng() % 64'000}; });
+}
+
+// Steps that are short enough are too large, and those that are small enough are too long.
+static void marks_and_short_or_small(StepId count) {
+  crowd_behind_marks(count, [](Step &step) {
+    const bool is_short = rng() % 2;
+    step.resources.memory = is_short ? 40'000 : 10;
+    step.duration_ms = is_short ? 1 + rng() % 10 : 20'000 + rng() % 1000;
+  });
+}
+
+// Steps that are all alike make the tree of sizes as deep as it gets.
+static void marks_and_one_size(StepId count) {
+  crowd_behind_marks(count, [](Step &step) {
+    step.resources.memory = 100;
+    step.duration_ms = 1000;
+  });
 }
 
 using Shape = void (*)(StepId);
@@ -236,6 +296,10 @@ static void *run_shapes(void *argument) {
       {"late needs", late_needs},
       {"failures", failures},
       {"tied failures", tied_failures},
+      {"marks in layers", marks_in_layers},
+      {"marks, every size", marks_and_every_size},
+      {"marks, short or small", marks_and_short_or_small},
+      {"marks, one size", marks_and_one_size},
   };
   for (auto [name, shape] : shapes) {
     // A busy machine can spoil one measurement, but quadratic work is slow every time.
