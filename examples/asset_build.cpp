@@ -109,7 +109,9 @@ class Build {
   }
 
   bool run() {
+    const Clock::time_point began = Clock::now();
     for (;;) {
+      dispatcher_.tell_time(std::chrono::floor<std::chrono::milliseconds>(Clock::now() - began).count());
       Action action = dispatcher_.next();
       switch (action.kind) {
         case Action::launch: launch(action.step); break;
