@@ -1,7 +1,7 @@
 // The ready steps, from which the best one that fits is chosen.
 
 import ./ranking { Entry, Ranking, is_no_worse }
-import ./size_tree { SizeTree }
+import ./size_tree { SizeTree, is_wanted }
 import ./step { Resources }
 
 pub type Queue {
@@ -30,6 +30,14 @@ pub type Queue {
       }
     }
   }
+  claim every e: Entry { @marked.has(e) == (e.is_marked and is_listed(e, @slots)) }
+  claim every e: Entry {
+    if @by_size is some(tree) { tree.has(e) == is_listed(e, @slots) } else { not @marked.has(e) }
+  }
+
+spec fn is_listed(entry: Entry, slots: [Entry?]) -> Bool {
+  entry.position < slots.size and slots[entry.position] == entry
+}
 
 pub fn Queue.new() -> Queue { Queue {} }
 
@@ -50,8 +58,16 @@ pub fn Queue.put(edit self, entry: Entry) {
 }
 
 fn size_tree_of(slots: [Entry?]) -> SizeTree {
+  proved require every at, slot in slots {
+    if slot is some(entry) { entry.position == at }
+  }
+
+  claim every e: Entry { result.has(e) == is_listed(e, slots) }
+
   var tree = SizeTree.new()
-  for slot in slots {
+  for at, slot in slots {
+    invariant every e: Entry { tree.has(e) == (e.position < at and is_listed(e, slots)) }
+
     if slot is some(entry) { tree.insert(entry) }
   }
 
@@ -73,7 +89,14 @@ pub fn Queue.remove(edit self, position: Size) {
 }
 
 // Returns the marked entry of highest rank, whether or not it fits.
-pub fn Queue.best_marked(self) -> Entry? { @marked.first() }
+pub fn Queue.best_marked(self) -> Entry? {
+  claim if result is some(best) { @slots[best.position] == best and best.is_marked }
+  claim every slot in @slots {
+    if slot is some(entry) and entry.is_marked { is_no_worse(result, entry) }
+  }
+
+  @marked.first()
+}
 
 // Returns the entry of highest rank among those that fit.
 pub fn Queue.best_within(self, room: Resources) -> Entry? {
@@ -102,8 +125,17 @@ pub fn Queue.best_within(self, room: Resources) -> Entry? {
   best
 }
 
-// The same, among those that take less than `time_ms`. Some entry has to be marked.
+// The same, among those that take less than `time_ms`.
 pub fn Queue.best_short_within(self, room: Resources, time_ms: Int) -> Entry? {
+  proved require any slot in @slots { slot is some(entry) and entry.is_marked }
+  claim if result is some(best) {
+    @slots[best.position] == best and is_wanted(best, room, time_ms)
+  }
+
+  claim every slot in @slots {
+    if slot is some(entry) and is_wanted(entry, room, time_ms) { is_no_worse(result, entry) }
+  }
+
   tree = @by_size else panic("the first marked entry sorts them all by size")
   tree.best_within(room, time_ms)
 }

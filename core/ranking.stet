@@ -65,7 +65,14 @@ pub fn Ranking.remove(edit self, entry: Entry) {
   proof sound_is_shallow(@root)
 }
 
-pub fn Ranking.first(self) -> Entry? { best_of(@root) }
+pub fn Ranking.first(self) -> Entry? {
+  claim if result is some(first) { @has(first) }
+  claim every e: Entry {
+    if @has(e) { is_no_worse(result, e) }
+  }
+
+  best_of(@root)
+}
 
 // Returns the entry of highest rank that takes no more than `memory`.
 pub fn Ranking.first_within(self, memory: u64) -> Entry? {
