@@ -16,7 +16,7 @@ import ./core/step {
   Fingerprint, Holder, Problem, Receipt, Resources, State, Step, StepId, Time, TimeProblem,
   count_overflowed,
 }
-import ./core/timeline { Opening, Run, Timeline }
+import ./core/timeline { Opening, Timeline }
 
 // What the caller should do now.
 pub type Action =
@@ -253,7 +253,10 @@ export fn Dispatcher.next(edit self) -> Action {
 fn Dispatcher.hold(self) -> Hold? {
   holder = try @queue.best_marked()
   if holder.resources.fits_in(@plan.free) { return none }
-  Hold { holder, opening: @timeline.opening_for(holder.resources, @plan.free) }
+  Hold {
+    holder,
+    opening: @timeline.opening_for(holder.resources, @plan.free, proof_only(@plan.limits)),
+  }
 }
 
 // Returns the step to skip or launch, if there is one.
@@ -333,10 +336,7 @@ fn Dispatcher.launch(edit self, at: Position) {
   @queue.remove(at)
   @plan.start(at)
   step = @plan.nodes[at].step
-  @timeline.start(
-    Run { position: at, resources: step.resources },
-    Int(@now else 0) + step.duration_ms,
-  )
+  @timeline.start(at, step.resources, Int(@now else 0) + step.duration_ms)
 }
 
 // Brings the queue up to date with all that has been added and reported.

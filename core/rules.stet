@@ -2,6 +2,7 @@
 
 import ./plan { Node, Plan }
 import ./step { Input, Problem, Resources, State, Step, StepId }
+import ./timeline { Run }
 
 pub spec fn is_done(state: State) -> Bool { state is :succeeded(_) | :skipped(_) }
 
@@ -61,6 +62,70 @@ pub spec fn is_within(resources: Resources, limits: Resources) -> Bool {
 pub spec fn fits(node: Node, nodes: [Node], limits: Resources) -> Bool {
   processors_in_use(nodes) + node.step.resources.processors <= limits.processors
     and memory_in_use(nodes) + node.step.resources.memory <= limits.memory
+}
+
+// An amount of processors and memory, with no limit either way.
+pub spec data Room { processors: Int, memory: Int }
+
+pub spec fn Room.fits(self, wanted: Resources) -> Bool {
+  wanted.processors <= @processors and wanted.memory <= @memory
+}
+
+pub spec fn Room.less(self, taken: Resources) -> Room {
+  Room { processors: @processors - taken.processors, memory: @memory - taken.memory }
+}
+
+pub spec fn Room.equals(self, other: Resources) -> Bool {
+  @processors == other.processors and @memory == other.memory
+}
+
+pub spec fn taken_by(runs: [Run]) -> Room {
+  Room {
+    processors: runs.sum(run => Int(run.resources.processors)),
+    memory: runs.sum(run => run.resources.memory),
+  }
+}
+
+// What's free while just these steps run.
+pub spec fn room_beside(runs: [Run], limits: Resources) -> Room {
+  taken = taken_by(runs)
+  Room { processors: limits.processors - taken.processors, memory: limits.memory - taken.memory }
+}
+
+// By expected end, and in a tie, by launch.
+pub spec fn are_in_order_of_ending(runs: [Run]) -> Bool {
+  every j, later in runs {
+    every i in 0..j {
+      runs[i].end_ms < later.end_ms
+        or (runs[i].end_ms == later.end_ms and runs[i].launch < later.launch)
+    }
+  }
+}
+
+// This run is the only new one, and counts as launched after all the others.
+pub spec fn joins(before: [Run], run: Run, after: [Run]) -> Bool {
+  every other in before { other.launch < run.launch } and leaves(after, run, before)
+}
+
+pub spec fn leaves(before: [Run], run: Run, after: [Run]) -> Bool {
+  any i, listed in before { listed == run and after == before.without(i) }
+}
+
+// Of the fewest runs from the front whose ending would let `wanted` fit, this is the last.
+pub spec fn last_to_wait_for(wanted: Resources, runs: [Run], limits: Resources) -> Int? {
+  opaque
+
+  claim if result is some(last) {
+    0 <= last < runs.size and fits_after(last, wanted, runs, limits)
+  }
+
+  claim every i in 0..(result else runs.size) { not fits_after(i, wanted, runs, limits) }
+
+  range_list(0, runs.size).find_where(last => fits_after(last, wanted, runs, limits))
+}
+
+pub spec fn fits_after(last: Int, wanted: Resources, runs: [Run], limits: Resources) -> Bool {
+  0 <= last < runs.size and room_beside(runs[last + 1..], limits).fits(wanted)
 }
 
 pub spec fn may_launch(node: Node, nodes: [Node], limits: Resources) -> Bool {

@@ -87,6 +87,6 @@ pub type Time = Int where 0 <= it <= 1 << 62
 // complete.
 pub type TimeProblem = out_of_range | earlier_than_last
 
-// A chain's length, a step's depth or a tree's height has overflowed, which would take billions of
-// steps or calls.
+// A chain's length, a step's depth, a tree's height or the count of launches has overflowed, which
+// would take billions of steps or calls.
 pub fn count_overflowed() -> never { panic("a build's chains and depths fit in 63 bits") }
