@@ -1,7 +1,7 @@
 // Chooses which build step to launch next. The caller launches the processes and examines the
 // files, and this library only decides.
 
-part proofs/graph, proofs/longest, proofs/settled
+part proofs/graph, proofs/holding, proofs/longest, proofs/settled
 
 // A panic would abort the caller, so every index and sum has to be proved.
 must only panic explicitly
@@ -11,12 +11,12 @@ import ./core/depths { Depths }
 import ./core/plan { Node, Plan, Position, is_blocking, only_blocks }
 import ./core/queue { Queue }
 import ./core/ranking { Entry }
-import ./core/rules { Chain }
+import ./core/rules { Chain, Terms }
 import ./core/step {
   Fingerprint, Holder, Problem, Receipt, Resources, State, Step, StepId, Time, TimeProblem,
   count_overflowed,
 }
-import ./core/timeline { Opening, Timeline }
+import ./core/timeline { Opening, Run, Timeline }
 
 // What the caller should do now.
 pub type Action =
@@ -42,12 +42,18 @@ pub type Dispatcher {
   // Plan has the claims about the limits and the order. These are about what any call may change.
   claim every method { @plan.limits == old @plan.limits }
   claim every method { rules.only_advances(old @plan.nodes, @plan.nodes) }
+  claim every method except [tell_time] { @now == old @now }
   // Only `next` launches or skips a step, and only a report ends one.
   claim every pub method except [next] { rules.starts_nothing(old @plan.nodes, @plan.nodes) }
   claim every pub method except [report_success, report_failure] {
     rules.only_ends(old @plan.nodes, @plan.nodes, none)
   }
-  claim every method except [tell_time] { @now == old @now }
+  // And only those calls change what's expected to end when.
+  claim every pub method except [next, report_success, report_failure] {
+    @timeline.runs() == (old @timeline).runs()
+  }
+  claim @timeline.agrees_with(@plan.nodes)
+  claim @timeline.is_sorted() or every node in @plan.nodes { not node.step.may_hold_room }
   // A step is blocked just if something that it needs has failed or is blocked.
   claim rules.blocks_the_doomed(@plan.nodes)
   claim @depths.agrees_with(@plan.nodes) and @chains.agrees_with(@plan)
@@ -107,6 +113,7 @@ export fn Dispatcher.add(edit self, steps: [Step]) fails Problem {
   @depths.add(@plan, added)
   @chains.add(@plan, added, proof_only(old @plan))
   @queue.grow_by(added.size)
+  if steps.any(step => step.may_hold_room) { @timeline.keep_sorted() }
   @unsettled.append(List.filled_by(added.size, offset => first + offset))
   prove every at in first..@plan.nodes.size { @unsettled[old @unsettled.size + at - first] == at }
   proof stays_settled(old self, @plan.nodes, @chains.lengths, @unsettled)
@@ -178,22 +185,59 @@ export fn Dispatcher.next(edit self) -> Action {
   claim terminates
   claim never panics except [count_overflowed, "deep recursion"]
   spec before = old @plan.nodes
+  spec runs = (old @timeline).runs()
+  spec was = old self
 
-  // The step that's launched was ready, fits and isn't current, and no other such step is ahead of
-  // it.
+  claim rules.are_chains(@chains.lengths, before) and rules.lists_the_running(runs, before)
+
+  // The step that's launched was ready, fits, and isn't current or held back, and no other such
+  // step is ahead of it.
   claim if result is :launch(id) {
     @plan.position_of(id) is some(at)
-      and rules.may_launch(before[at], before, @plan.limits)
+      and rules.may_launch(at, before, @terms_at(was))
       and @plan.nodes[at].state is :running
       and rules.only_moves(before, @plan.nodes, id)
-      and rules.goes_first(at, before, @plan.limits, @chains.lengths)
+      and rules.goes_first(at, before, @terms_at(was))
   }
-
-  claim if result is :launch(_) { rules.are_chains(@chains.lengths, before) }
 
   // The same in the spec's words, about the chains themselves and not the lengths on record.
   claim if result is :launch(id) {
-    @plan.position_of(id) is some(at) and rules.heads_the_longest(at, before, @plan.limits)
+    @plan.position_of(id) is some(at) and rules.heads_the_longest(at, before, @terms_at(was))
+  }
+
+  // It's expected to end its duration after the time that was last told.
+  claim if result is :launch(id) {
+    @plan.position_of(id) is some(at)
+      and @timeline.run_of(at) is some(run)
+      and run.position == at
+      and run.end_ms == Int(@now else 0) + before[at].step.duration_ms
+      and rules.joins(runs, run, @timeline.runs())
+  } else {
+    @timeline.runs() == runs
+  }
+
+  // The due time is the first at which the holder is expected to fit, and it's still that after a
+  // step that ranks below the holder is launched.
+  claim if @terms_at(was).hold is some(hold) { is_due(hold, runs, @plan.limits) }
+  claim if result is :launch(id)
+      and @plan.position_of(id) is some(at)
+      and @terms_at(was).hold is some(hold) {
+    if rules.is_ahead(hold.holder, at, @chains.lengths) {
+      is_due(hold, @timeline.runs(), @plan.limits)
+    }
+  }
+
+  // With no marks, nothing is held back, whatever times were told. So a step that fits is only
+  // passed over for a skip, or for one that's ahead of it.
+  claim if every node in before { not node.step.may_hold_room } {
+    result is not :wait(some(_)) and every other, node in before {
+      if rules.is_ready(node, before) and rules.fits(node, before, @plan.limits) {
+        result is :skip(_)
+          or (result is :launch(id)
+            and @plan.position_of(id) is some(at)
+            and not rules.is_ahead(other, at, @chains.lengths))
+      }
+    }
   }
 
   // The step that's skipped was ready and current.
@@ -214,8 +258,10 @@ export fn Dispatcher.next(edit self) -> Action {
 
   // Otherwise there was nothing to launch or skip.
   claim if result is :wait(_) | :built | :failed {
-    rules.only_moves(before, @plan.nodes, none) and rules.is_stalled(before, @plan.limits)
+    rules.only_moves(before, @plan.nodes, none) and rules.is_stalled(before, @terms_at(was))
   }
+
+  claim if result is :wait(named) { names_the_holder(named, @terms_at(was).hold, before) }
 
   claim if result is :wait(_) {
     any node in before { node.state is :running }
@@ -235,7 +281,12 @@ export fn Dispatcher.next(edit self) -> Action {
 
   @settle()
   spec settled = @plan.nodes
-  proof looks_the_same(before, settled, @plan.limits)
+  spec chains = @chains.lengths
+  spec terms = @terms()
+  proof looks_the_same(before, settled, terms)
+  proof holds_the_same(before, settled, @plan.limits, chains, runs)
+  proof @timeline.lists_the_running(settled)
+  proof hold_is_due(settled, @plan.limits, chains, runs)
   hold = @hold()
   at = @best(hold) else return @outcome(hold)
   id = @plan.nodes[at].step.id
@@ -245,13 +296,30 @@ export fn Dispatcher.next(edit self) -> Action {
     return :skip(id)
   }
 
-  proof first_heads_the_longest(old self, @chains.lengths, at)
+  proof first_heads_the_longest(old self, terms, at)
   @launch(at)
+  prove if terms.hold is some(held) and rules.is_ahead(held.holder, at, chains) {
+    is_due(held, @timeline.runs(), @plan.limits)
+  } by {
+    if terms.hold is some(kept) and @timeline.run_of(at) is some(run) {
+      stays_due(kept, runs, run, @timeline.runs(), @plan.limits)
+    }
+  }
+
   :launch(id)
 }
 
 fn Dispatcher.hold(self) -> Hold? {
+  proved require @unsettled.is_empty()
+  claim is_hold(self, result)
+
+  proof @timeline.lists_the_running(@plan.nodes)
+  prove every at, node in @plan.nodes {
+    rules.may_hold(node, @plan.nodes) == (@queue.slots[at] is some(entry) and entry.is_marked)
+  }
+
   holder = try @queue.best_marked()
+  prove rules.is_best_marked(holder.position, @plan.nodes, @chains.lengths)
   if holder.resources.fits_in(@plan.free) { return none }
   Hold {
     holder,
@@ -263,15 +331,14 @@ fn Dispatcher.hold(self) -> Hold? {
 fn Dispatcher.best(self, hold: Hold?) -> Position? {
   spec nodes = @plan.nodes
 
-  proved require @unsettled.is_empty()
-  claim if result is none { rules.is_stalled(nodes, @plan.limits) }
+  proved require @unsettled.is_empty() and is_hold(self, hold)
+  claim if result is none { rules.is_stalled(nodes, @terms()) }
   claim if result is some(at) {
     at < nodes.size and rules.is_ready(nodes[at], nodes) and nodes[at].is_ready()
   }
 
   claim if result is some(at) and not rules.is_unchanged(nodes[at], nodes) {
-    rules.fits(nodes[at], nodes, @plan.limits)
-      and rules.goes_first(at, nodes, @plan.limits, @chains.lengths)
+    rules.may_launch(at, nodes, @terms()) and rules.goes_first(at, nodes, @terms())
   }
 
   claim if result is some(at) {
@@ -297,7 +364,8 @@ fn Dispatcher.best(self, hold: Hold?) -> Position? {
 fn Dispatcher.outcome(self, hold: Hold?) -> Action {
   spec nodes = @plan.nodes
 
-  proved require rules.is_stalled(nodes, @plan.limits)
+  proved require rules.is_stalled(nodes, @terms()) and is_hold(self, hold)
+  claim if result is :wait(named) { names_the_holder(named, @terms().hold, nodes) }
   claim result is :wait(_) | :built | :failed
   claim (result is :wait(_)) == any node in nodes { node.state is :running }
   claim (result is :built) == every node in nodes { rules.is_done(node.state) }
@@ -321,7 +389,8 @@ fn Dispatcher.outcome(self, hold: Hold?) -> Action {
 fn Dispatcher.skip(edit self, at: Position, output: Fingerprint) {
   proved require @plan.nodes[at].is_ready()
   claim is_moved(old @plan.nodes, @plan.nodes, at, :skipped(output))
-  claim @plan.position_of(@plan.nodes[at].step.id) == at
+  claim @plan.position_of(@plan.nodes[at].step.id) == at and @chains.lengths == old @chains.lengths
+  claim @timeline.runs() == (old @timeline).runs()
 
   @queue.remove(at)
   @plan.skip(at, output)
@@ -332,6 +401,11 @@ fn Dispatcher.launch(edit self, at: Position) {
   proved require @plan.nodes[at].is_ready(), @plan.nodes[at].step.resources.fits_in(@plan.free)
   claim is_moved(old @plan.nodes, @plan.nodes, at, :running)
   claim @plan.position_of(@plan.nodes[at].step.id) == at and @chains.lengths == old @chains.lengths
+  claim @timeline.run_of(at) is some(run)
+    and run.position == at
+    and run.resources == @plan.nodes[at].step.resources
+    and run.end_ms == Int(@now else 0) + @plan.nodes[at].step.duration_ms
+    and rules.joins((old @timeline).runs(), run, @timeline.runs())
 
   @queue.remove(at)
   @plan.start(at)
@@ -342,12 +416,13 @@ fn Dispatcher.launch(edit self, at: Position) {
 // Brings the queue up to date with all that has been added and reported.
 fn Dispatcher.settle(edit self) {
   claim @unsettled.is_empty() and rules.are_chains(@chains.lengths, @plan.nodes)
-  claim rules.only_moves(old @plan.nodes, @plan.nodes, none)
+  claim rules.only_moves(old @plan.nodes, @plan.nodes, none) and identical(@timeline, old @timeline)
 
   @unsettled.append(@chains.refresh(@plan, @depths))
 
   // A step is listed once for each need that was added or met, and settling it may read them all.
   @unsettled = Set.of(@unsettled).keys()
+  proof stays_settled(old self, @plan.nodes, @chains.lengths, @unsettled)
   while not @unsettled.is_empty() {
     decreases @unsettled.size
 
@@ -407,6 +482,8 @@ export fn Dispatcher.report_success(edit self, id: StepId, output: Fingerprint) 
       and @plan.nodes[at].state == :succeeded(output)
   }
 
+  claim if succeeds { has_left(id, old self, self) }
+
   // The receipt describes this run, so handing it back with this output would skip the step.
   claim if succeeds and @plan.position_of(id) is some(at) {
     spec node = @plan.nodes[at]
@@ -435,6 +512,8 @@ export fn Dispatcher.report_failure(edit self, id: StepId) fails Problem {
       and @plan.position_of(id) is some(at)
       and @plan.nodes[at].state is :failed
   }
+
+  claim if succeeds { has_left(id, old self, self) }
 
   at = @plan.find_running(id)
   @plan.finish(at, :failed)

@@ -128,17 +128,86 @@ pub spec fn fits_after(last: Int, wanted: Resources, runs: [Run], limits: Resour
   0 <= last < runs.size and room_beside(runs[last + 1..], limits).fits(wanted)
 }
 
-pub spec fn may_launch(node: Node, nodes: [Node], limits: Resources) -> Bool {
-  is_ready(node, nodes) and fits(node, nodes, limits) and not is_unchanged(node, nodes)
+// The runs are just the running steps, in the order that they're expected to end.
+pub spec fn lists_the_running(runs: [Run], nodes: [Node]) -> Bool {
+  are_in_order_of_ending(runs)
+    and every run in runs {
+      run.position < nodes.size
+        and nodes[run.position].state is :running
+        and nodes[run.position].step.resources == run.resources
+    }
+    and every at, node in nodes {
+      if node.state is :running {
+        any run in runs { run.position == at }
+      }
+    }
+    and taken_by(runs)
+      == Room { processors: processors_in_use(nodes), memory: memory_in_use(nodes) }
+}
+
+// The step is marked and ready, and isn't current.
+pub spec fn may_hold(node: Node, nodes: [Node]) -> Bool {
+  node.step.may_hold_room and is_ready(node, nodes) and not is_unchanged(node, nodes)
+}
+
+pub spec fn is_best_marked(at: Int, nodes: [Node], chains: [Int]) -> Bool {
+  0 <= at < nodes.size and may_hold(nodes[at], nodes) and every other, node in nodes {
+    if other != at and may_hold(node, nodes) { is_ahead(at, other, chains) }
+  }
+}
+
+pub spec fn best_marked(nodes: [Node], chains: [Int]) -> Int? {
+  opaque
+
+  claim if result is some(at) { is_best_marked(at, nodes, chains) }
+  claim every at in 0..nodes.size {
+    if is_best_marked(at, nodes, chains) { result == at }
+  }
+
+  range_list(0, nodes.size).find_where(at => is_best_marked(at, nodes, chains))
+}
+
+pub spec data Hold { holder: Int, takes: Resources, due_ms: Int, spare: Room }
+
+pub spec fn hold_of(nodes: [Node], limits: Resources, chains: [Int], runs: [Run]) -> Hold? {
+  holder = try best_marked(nodes, chains)
+  if fits(nodes[holder], nodes, limits) { return none }
+  takes = nodes[holder].step.resources
+  last = try last_to_wait_for(takes, runs, limits)
+  spare = room_beside(runs[last + 1..], limits).less(takes)
+  Hold { holder, takes, due_ms: runs[last].end_ms, spare }
+}
+
+// What a decision goes by, apart from the steps themselves.
+pub spec data Terms { limits: Resources, chains: List<Int>, hold: Hold?, now: Int? }
+
+pub spec fn is_held_back(at: Int, step: Step, terms: Terms) -> Bool {
+  hold = terms.hold else return false
+  is_short = terms.now is some(now) and now + step.duration_ms < hold.due_ms
+  is_ahead(hold.holder, at, terms.chains) and not hold.spare.fits(step.resources) and not is_short
+}
+
+pub spec fn may_launch(at: Int, nodes: [Node], terms: Terms) -> Bool {
+  node = nodes.get(at) else return false
+  is_ready(node, nodes)
+    and fits(node, nodes, terms.limits)
+    and not is_unchanged(node, nodes)
+    and not is_held_back(at, node.step, terms)
 }
 
 // There's nothing to skip or launch.
-pub spec fn is_stalled(nodes: [Node], limits: Resources) -> Bool {
-  every node in nodes {
+pub spec fn is_stalled(nodes: [Node], terms: Terms) -> Bool {
+  every at, node in nodes {
     if is_ready(node, nodes) {
-      not is_unchanged(node, nodes) and not fits(node, nodes, limits)
+      not is_unchanged(node, nodes)
+        and (not fits(node, nodes, terms.limits) or is_held_back(at, node.step, terms))
     }
   }
+}
+
+// If each run ends when it's expected to, `wanted` fits beside those that are left at this time.
+pub spec fn has_room_at(time: Int, wanted: Resources, runs: [Run], limits: Resources) -> Bool {
+  room_beside(runs.filter(run => run.end_ms > time), limits).fits(wanted)
 }
 
 pub spec fn has_failure(nodes: [Node]) -> Bool {
@@ -164,16 +233,16 @@ pub spec fn duration(chain: Chain, nodes: [Node]) -> Int {
 }
 
 // The step heads a chain that's as long as any that's headed by a step that could be launched.
-pub spec fn heads_the_longest(at: Int, nodes: [Node], limits: Resources) -> Bool {
+pub spec fn heads_the_longest(at: Int, nodes: [Node], terms: Terms) -> Bool {
   any longest: Chain {
-    is_headed_by(longest, at, nodes) and has_no_longer(duration(longest, nodes), nodes, limits)
+    is_headed_by(longest, at, nodes) and has_no_longer(duration(longest, nodes), nodes, terms)
   }
 }
 
-pub spec fn has_no_longer(length: Int, nodes: [Node], limits: Resources) -> Bool {
-  every other, node in nodes {
+pub spec fn has_no_longer(length: Int, nodes: [Node], terms: Terms) -> Bool {
+  every other in 0..nodes.size {
     every rival: Chain {
-      if may_launch(node, nodes, limits) and is_headed_by(rival, other, nodes) {
+      if may_launch(other, nodes, terms) and is_headed_by(rival, other, nodes) {
         duration(rival, nodes) <= length
       }
     }
@@ -203,9 +272,9 @@ pub spec fn waits_for(node: Node, at: Int) -> Bool {
 }
 
 // No step that could be launched is ahead of this one.
-pub spec fn goes_first(at: Int, nodes: [Node], limits: Resources, chains: [Int]) -> Bool {
-  every other, node in nodes {
-    if may_launch(node, nodes, limits) { not is_ahead(other, at, chains) }
+pub spec fn goes_first(at: Int, nodes: [Node], terms: Terms) -> Bool {
+  every other in 0..nodes.size {
+    if may_launch(other, nodes, terms) { not is_ahead(other, at, terms.chains) }
   }
 }
 
@@ -217,7 +286,7 @@ pub spec fn has_no_skip_before(end: Int, nodes: [Node]) -> Bool {
 }
 
 // Step `a` heads a longer chain than step `b`, or an equal one and was added first.
-spec fn is_ahead(a: Int, b: Int, chains: [Int]) -> Bool {
+pub spec fn is_ahead(a: Int, b: Int, chains: [Int]) -> Bool {
   0 <= a < chains.size
     and 0 <= b < chains.size
     and (chains[a] > chains[b] or (chains[a] == chains[b] and a < b))

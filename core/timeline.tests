@@ -16,6 +16,7 @@ test "room opens once there's enough of both processors and memory" {
   timeline.start(0, taking(1, 50), 300)
   timeline.start(1, taking(2, 10), 100)
   timeline.start(2, taking(1, 30), 200)
+  timeline.keep_sorted()
   free = taking(0, 10)
   expect timeline.opening(taking(2, 5), free) == Opening { due_ms: 100, spare: taking(0, 15) }
   expect timeline.opening(taking(1, 21), free) == Opening { due_ms: 200, spare: taking(2, 29) }
@@ -27,7 +28,9 @@ test "room opens once there's enough of both processors and memory" {
 
 test "in a tie, the step that was launched first ends first, and the other adds no spare room" {
   var timeline = Timeline.new()
+  if each(true, false) { timeline.keep_sorted() }
   timeline.start(9, taking(2, 0), 100)
   timeline.start(1, taking(3, 0), 100)
+  timeline.keep_sorted()
   expect timeline.opening(taking(1, 0), taking(0, 0)).spare == taking(1, 0)
 }

@@ -2,18 +2,18 @@
 
 part of dispatcher
 
-proof fn first_heads_the_longest(build: Dispatcher, lengths: [Int], at: Position) {
+proof fn first_heads_the_longest(build: Dispatcher, terms: Terms, at: Position) {
   spec nodes = build.plan.nodes
+  spec lengths = terms.chains
 
   require rules.are_chains(lengths, nodes) and at < nodes.size and nodes[at].state is :pending
-  require rules.goes_first(at, nodes, build.plan.limits, lengths)
+  require rules.goes_first(at, nodes, terms)
 
-  claim rules.heads_the_longest(at, nodes, build.plan.limits)
+  claim rules.heads_the_longest(at, nodes, terms)
 
-  prove every other, node in nodes {
+  prove every other in 0..nodes.size {
     every rival: Chain {
-      if rules.may_launch(node, nodes, build.plan.limits)
-          and rules.is_headed_by(rival, other, nodes) {
+      if rules.may_launch(other, nodes, terms) and rules.is_headed_by(rival, other, nodes) {
         rules.duration(rival, nodes) <= lengths[at]
       }
     }

@@ -10,8 +10,12 @@ spec fn is_settled(node: Node, nodes: [Node], chain: Int, slot: Entry?) -> Bool 
     and if rules.is_unchanged(node, nodes) {
       entry.resources == Resources { processors: 0, memory: 0 }
         and entry.priority == Int.max_value()
+        and not entry.is_marked
     } else {
-      entry.resources == node.step.resources and entry.priority == chain
+      entry.resources == node.step.resources
+        and entry.priority == chain
+        and entry.duration_ms == node.step.duration_ms
+        and entry.is_marked == node.step.may_hold_room
     }
 }
 
@@ -52,15 +56,18 @@ proof fn stays_settled(was: Dispatcher, nodes: [Node], lengths: [Int], unsettled
 }
 
 // Settling the queue changes nothing that a decision depends on.
-proof fn looks_the_same(before: [Node], after: [Node], limits: Resources) {
+proof fn looks_the_same(before: [Node], after: [Node], terms: Terms) {
   require rules.only_moves(before, after, none) and rules.only_advances(before, after)
   claim every at, was in before {
     rules.is_ready(was, before) == rules.is_ready(after[at], after)
       and rules.is_unchanged(was, before) == rules.is_unchanged(after[at], after)
-      and rules.fits(was, before, limits) == rules.fits(after[at], after, limits)
+      and rules.fits(was, before, terms.limits) == rules.fits(after[at], after, terms.limits)
+      and rules.may_launch(at, before, terms) == rules.may_launch(at, after, terms)
   }
 
-  claim rules.is_stalled(before, limits) == rules.is_stalled(after, limits)
+  claim rules.is_stalled(before, terms) == rules.is_stalled(after, terms)
+  claim rules.processors_in_use(before) == rules.processors_in_use(after)
+  claim rules.memory_in_use(before) == rules.memory_in_use(after)
 }
 
 // The step at `at` has taken this state, and that's the only change.
