@@ -1,6 +1,6 @@
 # Build step dispatcher
 
-A library that tells a C++ build which step to launch next. It keeps within limits on processors and memory, favors the longest remaining chain, accepts steps that are discovered along the way, and skips those whose inputs came out unchanged. You launch the processes and examine the files.
+A library that tells a C++ build which step to launch next. It keeps within limits on processors and memory, favors the longest remaining chain, can hold room for a large step, accepts steps that are discovered along the way, and skips those whose inputs came out unchanged. You launch the processes and examine the files.
 
 ## Try it
 You need Stet, and gcc or clang with C++17.
@@ -62,19 +62,44 @@ int main() {
 - **A mistake,** such as a cycle, an unknown id or a step that could never fit, throws `Refused`. Running out of memory aborts the process.
 - Only one thread at a time may use a Dispatcher. Leave each call 128 KiB of stack. That's the 76 KiB that the generated header asks for, and room for `next` to recurse.
 
+## Hold room for a large step
+Processors come free one at a time, so small steps can keep overtaking a large one. To stop that, mark the step when you add it, and tell the time before each call of `next`.
+
+```cpp
+bake.resources = {8, 4000};
+bake.may_hold_room = true;  // Not an input, so it never makes the step run again.
+build.add({bake});
+
+// In the loop:
+build.tell_time(ms_since_the_build_began);
+Action action = build.next();
+if (action.holder) {  // Only on a wait.
+  std::cout << "holding room for " << action.holder->step << " until " << action.holder->due_ms << '\n';
+}
+```
+
+If the highest-ranking marked step that's ready doesn't fit, it's the *holder*. Its *due time* is when enough of the running steps should have ended, going by their durations. A step that ranks below it is then *held back*, unless it fits in the room that the holder won't need, or should end strictly before the due time. Steps that rank above it launch as usual, even if that delays it. [NOTES.md](NOTES.md) has the exact rules.
+
+- **If you never tell the time,** room is still held, but no step counts as short. So each processor that the holder will need sits idle from when it comes free until the holder starts, however much short work is waiting. Seven processors could idle for the whole of one long step. Every step also counts as launched at 0, so the due time is only a duration, and the dispatcher may misjudge which steps will end first.
+- **A time** is in milliseconds from 0 to 2^62, on any clock that never goes back. One that's outside that, or earlier than the last, throws `RefusedTime`.
+- **Durations matter more now.** A short step that runs late delays the holder. Once the due time has passed, no step is short.
+
 ## What's proved
 For every graph and every sequence of calls:
 - A step is launched or skipped only after everything it needs has succeeded or been skipped, and never twice. Only `next` starts a step, and only its own report ends it.
 - The running steps' declared processors and memory never add up to more than the limits.
 - A step is skipped only if it matches its receipt, and launched only if it doesn't. The receipt from a success describes that run.
 - Skips come before launches, in the order of adding.
-- Of the ready steps that fit and have to run, the one that's launched heads the longest remaining chain. In a tie, it's the one that was added first.
+- Of the ready steps that fit, have to run and aren't held back, the one that's launched heads the longest remaining chain. In a tie, it's the one that was added first.
+- The holder, its due time and the steps that are held back are just those that NOTES.md's rules give, and a wait names that holder and time. A step's expected end is fixed at its launch.
+- The due time is the first at which the holder is expected to fit. Launching a step that ranks below the holder doesn't move that time.
+- With no marked step, nothing is held back, whatever times are told.
 - The steps never need each other in a cycle.
 - A step is blocked exactly when something it needs has failed or is blocked.
-- No step is forgotten. `next` only says to wait if something is running and there's nothing to launch or skip. It says `built` exactly when every step is done. It says `failed` only if some step has failed, and none is pending or running.
+- No step is forgotten. `next` only says to wait if something is running and there's nothing to skip, and each ready step that fits is held back. It says `built` exactly when every step is done. It says `failed` only if some step has failed, and none is pending or running.
 - A valid call is accepted. A refused one changes nothing, and names a real fault. For a cycle, each step that it names needs the next, and the last needs the first, or would have.
 - `state` returns the state that these rules speak of, and refuses only an unknown id.
-- Whatever the durations, the tree of ready steps that `next` recurses through stays shallow: it takes twice the steps to make it two levels deeper.
+- Whatever the steps, the trees that `next` recurses through stay shallow. It takes twice the steps to make a ranking two levels deeper, and the tree of sizes has at most 122 levels.
 - Every call comes to an end, with no index out of range and no sum that overflows, apart from the cases below.
 
 The proofs are about the Stet code, and stop at its exported functions. They say nothing about how long a call takes. They take your word for the fingerprints, the durations, the memory that a step takes, and how it ended.
@@ -87,12 +112,13 @@ Each of these would abort the process:
 
 ## What's only tested
 - That a refused cycle names no step twice. Random builds are compared with a slow model, one decision at a time, under limits from none to the largest.
+- That a mark gets a large step started sooner, and that telling the time leaves fewer processors idle, in one simulated build.
 - That a rebuild leaves the same files as a clean build, after random edits, deletions and failures.
 - That the time doesn't grow quadratically, for the shapes of build below.
-- The C++ class and the demo, including files that change while the demo runs.
+- The C++ class and the demo, including files that change while the demo runs, and that older callers still compile.
 
 ## Speed
-A decision normally takes a few microseconds. [cpp/tests/scale.cpp](cpp/tests/scale.cpp) runs nine awkward shapes of build, and fails if one takes over 20 times as long as the same number of steps do in small builds. On one core, each took under 2 seconds with 100,000 steps, and 2 to 33 seconds with a million, in at most 1.6 GB with the caller's own data.
+A decision normally takes a few microseconds. [cpp/tests/scale.cpp](cpp/tests/scale.cpp) runs thirteen awkward shapes of build, and fails if one takes over 20 times as long as the same number of steps do in small builds. On one core, each took under 2 seconds with 100,000 steps, and 2 to 33 seconds with a million, in at most 1.6 GB with the caller's own data.
 
 Other shapes are much slower. A discovery or a failure costs time for each step whose chain or depth it changes, and for that step's neighbors. So a long run of them that each change many steps takes up to quadratic time. A decision also looks at each different number of processors that the ready steps ask for.
 
