@@ -47,10 +47,6 @@ pub fn SizeTree.insert(edit self, entry: Entry) {
 
   claim every e: Entry { @has(e) == (e == entry or (old self).has(e)) }
 
-  prove every i: Item {
-    if holds(@root, i) { @has(i.entry) }
-  }
-
   insert(edit @root, all_keys, Item { entry, cell: cell_of(entry) })
   proof sound_is_shallow(@root, all_keys, 121)
 }

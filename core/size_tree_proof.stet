@@ -58,15 +58,9 @@ proof fn sound_is_shallow(tree: Tree, span: Span, halvings: Int) {
   claim depth_of(tree) <= halvings + 1
 
   if tree is :branch(branch) {
-    prove holds(tree, branch.best)
     if halvings > 0 {
       sound_is_shallow(branch.low, span.low(), halvings - 1)
       sound_is_shallow(branch.high, span.high(), halvings - 1)
-    } else {
-      if branch.low is :branch(low) { prove holds(branch.low, low.best) and holds(tree, low.best) }
-      if branch.high is :branch(high) {
-        prove holds(branch.high, high.best) and holds(tree, high.best)
-      }
     }
   }
 }

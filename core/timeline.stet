@@ -75,14 +75,6 @@ pub spec fn Timeline.agrees_with(self, nodes: [Node]) -> Bool {
 pub proof fn Timeline.lists_the_running(self, nodes: [Node]) {
   require @agrees_with(nodes)
   claim rules.lists_the_running(@runs(), nodes)
-
-  prove every at, node in nodes {
-    if node.state is :running {
-      any run in @runs() { run.position == at }
-    }
-  } by {
-    prove @run_of(at) is some(own) and own.position == at and @runs().has(own)
-  }
 }
 
 pub fn Timeline.new() -> Timeline {
@@ -140,8 +132,6 @@ pub fn Timeline.keep_sorted(edit self) {
   if @by_end is not none { return }
   var runs = @by_position.values()
   runs.sort_with((a, b) => a.is_before(b))
-  prove every run in runs { @order.has(run) }
-  prove every run in @order { runs.has(run) }
   proof same_members_sorted(runs, @order, (a, b) => a.is_before(b))
   @by_end = runs
 }

@@ -88,8 +88,6 @@ proof fn holds_the_same(
   prove every at in 0..before.size {
     rules.is_best_marked(at, before, chains) == rules.is_best_marked(at, after, chains)
   }
-
-  prove rules.best_marked(before, chains) == rules.best_marked(after, chains)
 }
 
 proof fn hold_is_due(nodes: [Node], limits: Resources, chains: [Int], runs: [Run]) {
@@ -100,8 +98,6 @@ proof fn hold_is_due(nodes: [Node], limits: Resources, chains: [Int], runs: [Run
 
   if rules.hold_of(nodes, limits, chains, runs) is some(found)
       and rules.last_to_wait_for(found.takes, runs, limits) is some(last) {
-    prove last == 0 or not rules.fits_after(last - 1, found.takes, runs, limits)
-    prove not rules.room_beside(runs[last..], limits).fits(found.takes)
     prove every time: Int {
       if time < found.due_ms { not rules.has_room_at(time, found.takes, runs, limits) }
     } by {
@@ -125,7 +121,6 @@ proof fn later_runs_remain(time: Int, runs: [Run], from: Int) {
   claim is_at_most(rules.taken_by(runs[from..]), taken_after(time, runs))
 
   prove runs == runs[..from] + runs[from..]
-  prove runs[from..].filter(run => run.end_ms > time) == runs[from..]
 }
 
 proof fn earlier_runs_have_ended(time: Int, runs: [Run], end: Int) {
@@ -133,7 +128,6 @@ proof fn earlier_runs_have_ended(time: Int, runs: [Run], end: Int) {
   claim is_at_most(taken_after(time, runs), rules.taken_by(runs[end..]))
 
   prove runs == runs[..end] + runs[end..]
-  prove runs[..end].filter(run => run.end_ms > time).size == 0
 }
 
 // The new run has ended by the due time, or else takes only what's spare.
@@ -142,21 +136,4 @@ proof fn stays_due(hold: rules.Hold, before: [Run], run: Run, after: [Run], limi
   require rules.leaves(after, run, before)
   require run.end_ms < hold.due_ms or hold.spare.fits(run.resources)
   claim is_due(hold, after, limits)
-
-  prove every time: Int {
-    rules.has_room_at(time, hold.takes, after, limits) == (time >= hold.due_ms)
-  } by {
-    one_more_run(time, before, run, after)
-    prove rules.has_room_at(time, hold.takes, before, limits) == (time >= hold.due_ms)
-  }
-}
-
-proof fn one_more_run(time: Int, before: [Run], run: Run, after: [Run]) {
-  require rules.leaves(after, run, before)
-  claim taken_after(time, before)
-    == if run.end_ms > time {
-      taken_after(time, after).less(run.resources)
-    } else {
-      taken_after(time, after)
-    }
 }
