@@ -108,7 +108,7 @@ The proofs are about the Stet code, and stop at its exported functions. They say
 Each of these would abort the process:
 - Running out of memory, or passing the limit of about four billion steps.
 - Running out of stack in `next`. That 128 KiB is enough is only tested.
-- A chain's length or a step's depth reaching about 2^63, which would take billions of steps or calls.
+- A chain's length, a step's depth or the count of launches reaching about 2^63, which would take billions of steps or calls.
 
 ## What's only tested
 - That a refused cycle names no step twice. Random builds are compared with a slow model, one decision at a time, under limits from none to the largest.
@@ -120,7 +120,9 @@ Each of these would abort the process:
 ## Speed
 A decision normally takes a few microseconds. [cpp/tests/scale.cpp](cpp/tests/scale.cpp) runs thirteen awkward shapes of build, and fails if one takes over 20 times as long as the same number of steps do in small builds. On one core, each took under 2 seconds with 100,000 steps, and 2 to 33 seconds with a million, in at most 1.6 GB with the caller's own data.
 
-Other shapes are much slower. A discovery or a failure costs time for each step whose chain or depth it changes, and for that step's neighbors. So a long run of them that each change many steps takes up to quadratic time. A decision also looks at each different number of processors that the ready steps ask for.
+Four of those shapes mark one step in a hundred, on 64 processors, and take 1 to 2 seconds with 100,000 steps. From the first marked step on, the ready steps are also indexed by size, which makes queueing one two or three times as slow. A build with no marks doesn't keep that index.
+
+Other shapes are much slower. A discovery or a failure costs time for each step whose chain or depth it changes, and for that step's neighbors. So a long run of them that each change many steps takes up to quadratic time. A decision also looks at each different number of processors that the ready steps ask for. Once a step has been marked, a launch, a report or a decision with a holder may look at every running step, which only matters if tens of thousands run at once.
 
 | Build | Steps | Time |
 |-|-|-|
@@ -128,3 +130,5 @@ Other shapes are much slower. A discovery or a failure costs time for each step 
 | Each discovery lengthens the chain of every ready step | 10,000 | 10 s |
 | One chain is linked by `add_need`, from its last step back to its first. Giving the needs to `add` avoids this | 30,000 | 15 s |
 | The steps ask for 8,000 different numbers of processors, as thousandths of a core might | 100,000 | 11 s |
+| Some steps are marked, and half of the others take no processors and next to no memory | 100,000 | 4 s |
+| Nearly all of the steps take nothing, and run at once while a holder waits | 100,000 | 36 s |
