@@ -118,7 +118,7 @@ Each of these would abort the process:
 - The C++ class and the demo, including files that change while the demo runs, and that older callers still compile.
 
 ## Speed
-A decision normally takes a few microseconds. [cpp/tests/scale.cpp](cpp/tests/scale.cpp) runs thirteen awkward shapes of build, and fails if one takes over 20 times as long as the same number of steps do in small builds. On one core, each took under 2 seconds with 100,000 steps, and 2 to 33 seconds with a million, in at most 1.6 GB with the caller's own data.
+A decision normally takes a few microseconds. [cpp/tests/scale.cpp](cpp/tests/scale.cpp) runs thirteen awkward shapes of build, and fails if one takes over 20 times as long as the same number of steps do in small builds. On one core, each took under 2 seconds with 100,000 steps, and 2 to 33 seconds with a million, in at most 1.7 GB with the caller's own data.
 
 Four of those shapes mark one step in a hundred, on 64 processors, and take 1 to 2 seconds with 100,000 steps. From the first marked step on, the ready steps are also indexed by size, which makes queueing one two or three times as slow. A build with no marks doesn't keep that index.
 
