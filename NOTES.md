@@ -1,7 +1,9 @@
 # Notes
 
 ## Open questions about the spec
-None.
+The ticket on changing the limits says that each may go down. In two cases that would break a rule below that the ticket doesn't name, so the rule is kept and the call is refused.
+1. **May the limits go below what the running steps take?** They carry on, so they'd exceed the limits, against rule 2 and SPEC.md. This will be the usual case when an artist comes back to a busy machine. For now the caller stops asking for decisions, and tries again after each report. To accept the call at once, rule 2 would have to become "no launch takes the running steps over the limits".
+2. **May the limits go below a pending step's size?** It could never launch, so once the rest had ended, `next` would have no true answer: built breaks rule 5, wait breaks rule 6, and failed breaks rule 9. For now, one large step keeps the limits at its size or more until it has ended. To accept the call, `next` would need a new answer, such as "raise the limits".
 
 ## Rules that must always hold
 1. A step starts only after everything it needs has succeeded or been found current.
@@ -15,6 +17,8 @@ None.
 9. A step is blocked exactly when something it needs has failed or is blocked. The build is called failed only when some step has failed, and no other can still run.
 10. Launching a step that ranks below the holder never makes the holder's due time later.
 11. A build with no marked step holds nothing back, and gets the same decisions whatever times it tells.
+12. Changing the limits never starts or ends a step.
+13. Setting the limits to what they already are changes no decision.
 
 ## Other rules
 - A step's chain is its own duration plus the longest chain among the steps that need it. A step that may yet be skipped counts in full, and a blocked one doesn't count.
@@ -27,7 +31,10 @@ None.
 - A step can't gain a need once it has been launched or skipped. A blocked step can, and stays blocked.
 - A failed step isn't retried in the same build. Steps that come to need it later are blocked too.
 - Steps may be added after `built` or `failed`, and the build then goes on.
-- A step that's larger than the limits is refused when it's added, even if it's marked or might have been skipped.
+- A step is refused if it's larger than the limits at the time that it's added, even if it's marked or might have been skipped.
+- The limits may be set at any point, even before the first step or after the build is over. Later decisions go by them, including the holder, its due time and the spare room. They aren't an input, and change no step's rank or expected end.
+- New limits are refused if a pending step is larger than they are, even one that's marked, isn't ready or might be skipped. The refusal names the first such step that was added. A step that's done, failed or blocked doesn't count.
+- Otherwise they're refused if the running steps together take more. Either refusal keeps both of the old limits.
 - The order stays exact through any run of failures and discoveries, even where that's slow.
 - A mark is given when a step is added. It isn't an input, so it never makes a step run again. An unmarked step holds nothing, and may be overtaken.
 - The time may be told at any point, in milliseconds from 0 to 2^62. One that's outside that, or earlier than the last, is refused.
