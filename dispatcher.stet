@@ -13,8 +13,8 @@ import ./core/queue { Queue }
 import ./core/ranking { Entry }
 import ./core/rules { Chain, Terms }
 import ./core/step {
-  Fingerprint, Holder, Problem, Receipt, Resources, State, Step, StepId, Time, TimeProblem,
-  count_overflowed,
+  Fingerprint, Holder, LimitsProblem, Problem, Receipt, Resources, State, Step, StepId, Time,
+  TimeProblem, count_overflowed,
 }
 import ./core/timeline { Opening, Run, Timeline }
 
@@ -40,7 +40,7 @@ pub type Dispatcher {
   now: Time? = none,               // The time that was last told.
 }
   // Plan has the claims about the limits and the order. These are about what any call may change.
-  claim every method { @plan.limits == old @plan.limits }
+  claim every method except [set_limits] { @plan.limits == old @plan.limits }
   claim every method { rules.only_advances(old @plan.nodes, @plan.nodes) }
   claim every method except [tell_time] { @now == old @now }
   // Only `next` launches or skips a step, and only a report ends one.
@@ -78,7 +78,8 @@ pub proof fn has_no_cycle(build: Dispatcher, path: [Position]) {
   }
 }
 
-// Begins a build that has no steps yet. Its running steps will never take more than `limits`.
+// Begins a build that has no steps yet. Its running steps will never take more than the limits,
+// which are these until `set_limits` changes them.
 export fn Dispatcher.new(limits: Resources) -> Dispatcher {
   claim terminates
   claim never panics
@@ -170,6 +171,31 @@ export fn Dispatcher.tell_time(edit self, now_ms: Int) fails TimeProblem {
   now = Time.of(now_ms) else fail :out_of_range
   if @now is some(last) and now < last { fail :earlier_than_last }
   @now = now
+}
+
+// Sets new limits, which later decisions and new steps go by. This can be called at any point in
+// the build. It launches nothing, so call `next` afterward, even if that last said to wait.
+//
+// It's refused if a pending step could never run within them, or if the running steps take more.
+// To get below what those take, stop calling `next`, and try again after each report.
+export fn Dispatcher.set_limits(edit self, limits: Resources) fails LimitsProblem {
+  claim terminates
+  claim never panics
+  claim succeeds
+    == (rules.pending_are_within(@plan.nodes, limits)
+      and rules.running_are_within(@plan.nodes, limits))
+  claim if fails problem { rules.are_bad_limits(problem, limits, @plan.nodes) }
+  claim if fails { identical(self, old self) }
+  claim if succeeds { @plan.limits == limits }
+
+  // The steps, their ranks and their expected ends all stay as they were.
+  claim @plan.nodes == old @plan.nodes and identical(self, Dispatcher { ..old self, plan: @plan })
+
+  // The limits can always be raised, and setting them to what they are changes nothing at all.
+  claim if rules.is_within(old @plan.limits, limits) { succeeds }
+  claim if limits == old @plan.limits { identical(self, old self) }
+
+  @plan.set_limits(limits)
 }
 
 // Makes one decision. Call it again until it says to wait, or that the build is over.
@@ -380,7 +406,7 @@ fn Dispatcher.outcome(self, hold: Hold?) -> Action {
 
   if @plan.running_count > 0 { return :wait(none) }
 
-  // All the room is free and every step fits in that, so none is ready.
+  // All the room is free and every pending step fits in that, so none is ready.
   prove rules.processors_in_use(nodes) == 0 and rules.memory_in_use(nodes) == 0
   proof nothing_is_forgotten(self)
   if @plan.done_count == @plan.nodes.size { :built } else { :failed }

@@ -306,12 +306,13 @@ test "a time is refused if it's out of range or earlier than the last, and isn't
   expect build.tell_time(1 << 62) succeeds
 }
 
-// The steps of the tests about holding room.
+// The steps of the tests about holding room and changing the limits.
 const a: StepId = 1
 const b: StepId = 2
 const c: StepId = 3
 const d: StepId = 4
 const e: StepId = 5
+const f: StepId = 6
 const h: StepId = 8
 const j: StepId = 9
 
@@ -445,4 +446,132 @@ test "the latest time and the longest duration don't overflow" {
   var build = build_of([sized(a, 2, u32.max_value()), sized(h, 4, 1).marked()])
   build.tell_time(1 << 62)
   expect build.next() == :launch(a) and build.next() == waiting_for(h, (1 << 62) + (1 << 32) - 1)
+}
+
+fn Dispatcher.limit_to(edit self, processors: u32, memory: u64) {
+  @set_limits(Resources { processors, memory })
+}
+
+test "more processors let more steps launch, but only when the caller asks" {
+  var build = build_of([a, b, c, d, e, f].map(id => sized(id, 1, 100)))
+  expect build.launch_all() == [a, b, c, d] and build.next() == :wait(none)
+  build.limit_to(4, 100)
+  expect build.next() == :wait(none)
+  build.limit_to(6, 100)
+  expect build.state(e) == :pending
+  expect build.launch_all() == [e, f] and build.next() == :wait(none)
+}
+
+test "the limits can be lowered before any decision" {
+  var build = build_of([a, b, c].map(id => sized(id, 1, 100)))
+  build.limit_to(2, 100)
+  expect build.launch_all() == [a, b] and build.next() == :wait(none)
+  build.finish(a)
+  expect build.next() == :launch(c) and build.next() == :wait(none)
+}
+
+test "more memory lets a step launch as soon as it fits" {
+  var build = build_of([sized(a, 1, 100, 60), sized(b, 1, 100, 60)])
+  expect build.next() == :launch(a) and build.next() == :wait(none)
+  build.limit_to(4, 119)
+  expect build.next() == :wait(none)
+  build.limit_to(4, 120)
+  expect build.next() == :launch(b) and build.next() == :wait(none)
+}
+
+test "a new step is checked against the new limits" {
+  var build = build_of([])
+  expect build.add([sized(a, 6, 100)]) fails :exceeds_limits(id) and id == a
+  build.limit_to(6, 50)
+  build.add([sized(a, 6, 100)])
+  expect build.add([sized(b, 1, 100, 51)]) fails :exceeds_limits(other) and other == b
+  expect build.next() == :launch(a) and build.next() == :wait(none)
+}
+
+test "higher limits give a holder spare room, and then let it launch" {
+  var build = usual_start()
+  build.add([sized(h, 4, 500).marked(), sized(b, 1, 200)])
+  expect build.next() == waiting_for(h, 100)
+  build.limit_to(5, 100)
+  expect build.next() == :launch(b) and build.next() == waiting_for(h, 100)
+  build.limit_to(7, 100)
+  expect build.next() == :launch(h) and build.next() == :wait(none)
+}
+
+test "lower limits make a holder due later" {
+  var build = build_of([sized(a, 1, 100), sized(b, 1, 300)])
+  build.tell_time(0)
+  expect build.launch_all() == [b, a]
+  build.add([sized(h, 3, 500).marked()])
+  expect build.next() == waiting_for(h, 100)
+  build.limit_to(3, 100)
+  expect build.next() == waiting_for(h, 300)
+}
+
+test "the limits can be set after the build is over, and below a step that's done" {
+  var build = build_of([sized(a, 4, 100)])
+  expect build.next() == :launch(a)
+  build.finish(a)
+  expect build.next() == :built
+  build.limit_to(1, 100)
+  expect build.next() == :built
+  build.add([sized(b, 1, 100), sized(c, 1, 100)])
+  expect build.next() == :launch(b) and build.next() == :wait(none)
+}
+
+test "limits below what the running steps take are refused until enough of them have ended" {
+  var build = build_of([a, b, c, d, e].map(id => sized(id, 1, 100, 20)))
+  expect build.launch_all() == [a, b, c, d]
+  (processors, memory) = each((u32(2), u64(200)), (u32(8), u64(40)))
+  expect build.limit_to(processors, memory) fails :below_running
+
+  // The limit that would have gone up hasn't changed either.
+  expect build.next() == :wait(none) and build.add([job(f).taking(1, 101)]) fails :exceeds_limits(_)
+  build.finish(a)
+  expect build.limit_to(processors, memory) fails :below_running
+  build.report_failure(b)
+  build.limit_to(processors, memory)
+  expect build.next() == :wait(none)
+  build.finish(c)
+  expect build.launch_all() == [e]
+}
+
+test "limits that a pending step could never run within are refused" {
+  large = sized(h, 3, 100, 60)
+  var build = usual_start()
+  build.add([each(large, large.marked(), large.built_before(), Step { ..large, needs: [a] })])
+  build.add([sized(b, 3, 900, 60)])
+  expect build.limit_to(2, 100) fails :below_pending(id) and id == h
+  expect build.limit_to(4, 59) fails :below_pending(other) and other == h
+
+  // These are below what's running too, but waiting for that wouldn't help.
+  expect build.limit_to(1, 100) fails :below_pending(_)
+  expect build.limit_to(3, 60) succeeds
+}
+
+test "a step that was skipped, failed or is blocked doesn't keep the limits up" {
+  large = sized(a, 4, 100, 100)
+  var build = build_of([large, Step { ..large, id: b, needs: [a] }])
+  build.add([Step { ..large, id: c }.built_before()])
+  expect build.next() == :skip(c) and build.next() == :launch(a)
+  build.report_failure(a)
+  build.limit_to(0, 0)
+  expect build.next() == :failed
+}
+
+test "the limits aren't an input" {
+  var build = build_of([job(a).built_before()])
+  build.limit_to(1, 0)
+  expect build.next() == :skip(a) and build.next() == :built
+}
+
+test "the limits can go to the largest and back while a step runs" {
+  var build = build_of([sized(a, 4, 100, 100)])
+  expect build.next() == :launch(a)
+  build.limit_to(u32.max_value(), u64.max_value())
+  build.add([sized(b, u32.max_value() - 4, 100, u64.max_value() - 100), job(c)])
+  expect build.launch_all() == [b]
+  build.finish(b)
+  build.limit_to(4, 100)
+  expect build.next() == :wait(none)
 }

@@ -3,7 +3,7 @@
 
 import ./order { is_needs_first, needs_first }
 import ./rules
-import ./step { Fingerprint, Input, Problem, Resources, State, Step, StepId }
+import ./step { Fingerprint, Input, LimitsProblem, Problem, Resources, State, Step, StepId }
 
 // Inside the library a step goes by its position, which counts up in the order of adding.
 pub type Position = Size
@@ -32,8 +32,8 @@ pub type Plan {
   // limits.
   claim rules.processors_in_use(@nodes) + @free.processors == @limits.processors
   claim rules.memory_in_use(@nodes) + @free.memory == @limits.memory
-  // Every step would fit if it ran alone.
-  claim every node in @nodes { rules.is_within(node.step.resources, @limits) }
+  // Every step that may yet be launched would fit if it ran alone.
+  claim rules.pending_are_within(@nodes, @limits)
   // **Order.** A step that has started has had all its needs met.
   claim every node in @nodes { needs_are_counted(node, @nodes) }
   claim every node in @nodes {
@@ -68,6 +68,24 @@ spec fn needs_are_counted(node: Node, nodes: [Node]) -> Bool {
 }
 
 pub fn Plan.new(limits: Resources) -> Plan { Plan { limits, free: limits } }
+
+// Changes the limits, unless they'd leave a pending step no way to run, or be exceeded already.
+pub fn Plan.set_limits(edit self, limits: Resources) fails LimitsProblem {
+  // This comes first, so that a caller doesn't let the running steps end for nothing. It reads
+  // every step, but only when a limit goes down.
+  if not @limits.fits_in(limits) {
+    for node in @nodes {
+      if node.state is :pending and not node.step.resources.fits_in(limits) {
+        fail :below_pending(node.step.id)
+      }
+    }
+  }
+
+  taken = @limits.less(@free)
+  if not taken.fits_in(limits) { fail :below_running }
+  @limits = limits
+  @free = limits.less(taken)
+}
 
 pub spec fn Plan.position_of(self, id: StepId) -> Position? { @positions.get(id) }
 

@@ -1,7 +1,7 @@
 // The spec's words, for claims to use. They're written apart from the code that they judge.
 
 import ./plan { Node, Plan }
-import ./step { Input, Problem, Resources, State, Step, StepId }
+import ./step { Input, LimitsProblem, Problem, Resources, State, Step, StepId }
 import ./timeline { Run }
 
 pub spec fn is_done(state: State) -> Bool { state is :succeeded(_) | :skipped(_) }
@@ -56,6 +56,16 @@ pub spec fn memory_in_use(nodes: [Node]) -> Int {
 
 pub spec fn is_within(resources: Resources, limits: Resources) -> Bool {
   resources.processors <= limits.processors and resources.memory <= limits.memory
+}
+
+pub spec fn pending_are_within(nodes: [Node], limits: Resources) -> Bool {
+  every node in nodes {
+    if node.state is :pending { is_within(node.step.resources, limits) }
+  }
+}
+
+pub spec fn running_are_within(nodes: [Node], limits: Resources) -> Bool {
+  processors_in_use(nodes) <= limits.processors and memory_in_use(nodes) <= limits.memory
 }
 
 // The step could run beside those that are running.
@@ -354,6 +364,20 @@ pub spec fn stands_for(node: Node, step: Step, nodes: [Node]) -> Bool {
 // The problem is what's wrong with reporting the step `id`, whose state is none if it's unknown.
 pub spec fn is_bad_report(problem: Problem, id: StepId, state: State?) -> Bool {
   if state is none { problem == :unknown_step(id) } else { problem == :not_running(id) }
+}
+
+// The problem is what's wrong with these limits: the first pending step that's too large for them,
+// or if there's none, the running steps.
+pub spec fn are_bad_limits(problem: LimitsProblem, limits: Resources, nodes: [Node]) -> Bool {
+  match problem {
+    :below_pending(id) => any at, node in nodes {
+      node.step.id == id
+        and node.state is :pending
+        and not is_within(node.step.resources, limits)
+        and pending_are_within(nodes[..at], limits)
+    }
+    :below_running => pending_are_within(nodes, limits) and not running_are_within(nodes, limits)
+  }
 }
 
 // The problem is something that's really wrong with adding this batch to the steps in `nodes`.

@@ -17,6 +17,13 @@ pub fn Resources.fits_in(self, room: Resources) -> Bool {
   @processors <= room.processors and @memory <= room.memory
 }
 
+// What's left of this room once a part of it is taken.
+pub fn Resources.less(self, taken: Resources) -> Resources {
+  proved require taken.fits_in(self)
+
+  Resources { processors: @processors - taken.processors, memory: @memory - taken.memory }
+}
+
 // The most that fits in both.
 pub fn Resources.capped_by(self, other: Resources) -> Resources {
   Resources { processors: min(@processors, other.processors), memory: min(@memory, other.memory) }
@@ -86,6 +93,11 @@ pub type Time = Int where 0 <= it <= 1 << 62
 // Why a time was refused. This is apart from Problem, so that a caller's `switch` over that stays
 // complete.
 pub type TimeProblem = out_of_range | earlier_than_last
+
+// Why new limits were refused. This is apart from Problem for the same reason.
+pub type LimitsProblem =
+  | below_pending(StepId)  // This step is still to run, and wouldn't fit even if it ran alone.
+  | below_running          // The running steps take more than that, until enough have ended.
 
 // A chain's length, a step's depth, a tree's height or the count of launches has overflowed, which
 // would take billions of steps or calls.

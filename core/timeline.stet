@@ -163,12 +163,7 @@ pub fn Timeline.opening_for(
     prove rules.fits_after(i, wanted, runs, _limits) == wanted.fits_in(room)
     if wanted.fits_in(room) {
       prove rules.last_to_wait_for(wanted, runs, _limits) == i
-      spare = Resources {
-        processors: room.processors - wanted.processors,
-        memory: room.memory - wanted.memory,
-      }
-
-      return Opening { due_ms: run.end_ms, spare }
+      return Opening { due_ms: run.end_ms, spare: room.less(wanted) }
     }
   }
 
