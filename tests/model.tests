@@ -2,7 +2,9 @@
 // stores only what it was told, and works everything else out again each time.
 
 import random
-import /core/step { Fingerprint, Holder, Input, Problem, Receipt, Resources, State, Step, StepId }
+import /core/step {
+  Fingerprint, Holder, Input, LimitsProblem, Problem, Receipt, Resources, State, Step, StepId,
+}
 import /dispatcher { Action, Dispatcher }
 
 type Model {
@@ -156,6 +158,17 @@ fn Model.faults(self, batch: [Step]) -> List<Problem> {
   }
 
   faults
+}
+
+// Why the model, with the limits that it has just been given, would break a rule of NOTES.md.
+fn Model.limits_fault(self) -> LimitsProblem? {
+  whole = @room_beside([])
+  if @in_state(:pending).first_where(step => not whole.fits(step)) is some(step) {
+    return :below_pending(step.id)
+  }
+
+  free = @room_beside(@in_state(:running))
+  if free.processors < 0 or free.memory < 0 { :below_running } else { none }
 }
 
 // One random build, on both.
@@ -373,6 +386,39 @@ fn Trial.tell_time(edit self) {
   }
 }
 
+// A limit that stays, rises, or is just at or below what the largest pending step or all the
+// running ones take.
+fn Trial.some_limit(edit self, amount: fn(Resources) -> u64, most: u64) -> u64 {
+  now = i128(amount(@model.limits))
+  largest = @model.in_state(:pending).map(step => i128(amount(step.resources))).max() else 0
+  in_use = @model.in_state(:running).sum(step => i128(amount(step.resources)))
+  wanted = match @rng.below(8) {
+    0 | 1 => now
+    2 => now + 1
+    3 => now * 2
+    4 => largest - @rng.below(2)
+    5 => in_use - @rng.below(2)
+    else => max(largest, in_use)
+  }
+
+  u64(min(max(wanted, 0), i128(most)))
+}
+
+fn Trial.set_limits(edit self) {
+  limits = Resources {
+    processors: u32(@some_limit(room => room.processors, u32.max_value())),
+    memory: @some_limit(room => room.memory, u64.max_value()),
+  }
+
+  changed = Model { ..@model, limits }
+  if changed.limits_fault() is some(fault) {
+    expect @build.set_limits(limits) fails problem and problem == fault
+  } else {
+    @build.set_limits(limits)
+    @model = changed
+  }
+}
+
 fn Trial.compare_states(self) {
   for id, _ in @model.steps { expect @build.state(id) == @model.state(id) }
 }
@@ -386,6 +432,7 @@ fn Trial.decide(edit self) -> Action {
 
 test "every decision is the one that the spec's rules give" (seed: u64) {
   var trial = Trial.new(seed, each(all_limits), each(0, 3))
+  changes_limits = each(false, true)
   trial.add_steps(14)
   for _ in 0..65 {
     match trial.rng.below(14) {
@@ -397,6 +444,7 @@ test "every decision is the one that the spec's rules give" (seed: u64) {
       else => _ = trial.decide()
     }
 
+    if changes_limits and trial.rng.below(5) == 0 { trial.set_limits() }
     trial.compare_states()
   }
 
@@ -406,6 +454,7 @@ test "every decision is the one that the spec's rules give" (seed: u64) {
       :wait(_) => {
         if trial.rng.below(2) == 0 { trial.tell_time() }
         trial.end_a_step()
+        if changes_limits { trial.set_limits() }
       }
       :built | :failed => break
     }
