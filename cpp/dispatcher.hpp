@@ -88,6 +88,14 @@ struct RefusedTime : std::runtime_error {
   RefusedTime(Kind why, const std::string &message) : runtime_error(message), kind(why) {}
 };
 
+// New limits were refused, and the old ones stay. This isn't a kind of Refused, for the same reason.
+struct RefusedLimits : std::runtime_error {
+  enum Kind { below_pending, below_running } kind;
+  StepId step;  // Only for below_pending: the step that could never run within them.
+
+  RefusedLimits(Kind why, const std::string &message, StepId id = 0) : runtime_error(message), kind(why), step(id) {}
+};
+
 // One build. Only one thread at a time may use it.
 class Dispatcher {
  public:
@@ -112,6 +120,17 @@ class Dispatcher {
       throw RefusedTime(RefusedTime::out_of_range, "a time isn't from 0 to 2^62: " + std::to_string(now_ms));
     }
     throw RefusedTime(RefusedTime::earlier_than_last, "a time is earlier than the last: " + std::to_string(now_ms));
+  }
+
+  void set_limits(Resources limits) {
+    dispatcher_NothingOrLimitsProblem result = dispatcher_Dispatcher_set_limits(&handle_, &limits);
+    if (result.kind == dispatcher_NothingOrLimitsProblem_ok) return;
+    if (result.failed.kind == dispatcher_LimitsProblem_below_running) {
+      throw RefusedLimits(RefusedLimits::below_running, "the running steps take more than the new limits allow");
+    }
+    const StepId id = result.failed.below_pending;
+    throw RefusedLimits(RefusedLimits::below_pending,
+                        "a pending step needs more than the new limits allow: " + std::to_string(id), id);
   }
 
   Action next() {

@@ -142,6 +142,37 @@ static void a_wait_names_the_holder() {
   EXPECT(is(unheld, Action::wait) && !unheld.holder);
 }
 
+static void the_limits_can_change() {
+  const std::uint64_t gib = 1 << 30;
+  Dispatcher build({1, 8 * gib});
+  build.add({job(1, {}, {1, 5 * gib}), job(2, {}, {1, 5 * gib})});
+  EXPECT(is(build.next(), Action::launch, 1));
+  build.set_limits({2, 10 * gib - 1});
+  EXPECT(is(build.next(), Action::wait));
+  build.set_limits({2, 10 * gib});
+  EXPECT(is(build.next(), Action::launch, 2));
+}
+
+static bool are_refused(Dispatcher &build, Resources limits, RefusedLimits::Kind kind, StepId step = 0) {
+  try {
+    build.set_limits(limits);
+  } catch (const RefusedLimits &refused) {
+    return refused.kind == kind && refused.step == step;
+  }
+  return false;
+}
+
+static void bad_limits_are_thrown() {
+  Dispatcher build({4, 100});
+  build.add({job(UINT64_MAX, {}, {3, 0})});
+  EXPECT(are_refused(build, {2, 100}, RefusedLimits::below_pending, UINT64_MAX));
+  EXPECT(is(build.next(), Action::launch, UINT64_MAX));
+  EXPECT(are_refused(build, {2, 100}, RefusedLimits::below_running));
+  build.report_success(UINT64_MAX, {});
+  build.set_limits({2, 100});
+  EXPECT(is_refused(Refused::exceeds_limits, {1}, [&] { build.add({job(1, {}, {3, 0})}); }));
+}
+
 // What a caller could write before there were marks has to compile still, with no warning.
 static void older_callers_still_work() {
   Dispatcher build({4, 100});
@@ -169,5 +200,7 @@ int main() {
   refusals_are_thrown();
   bad_times_are_thrown();
   a_wait_names_the_holder();
+  the_limits_can_change();
+  bad_limits_are_thrown();
   older_callers_still_work();
 }
