@@ -25,6 +25,8 @@ pub type Plan {
   pub readonly running_count: Size = 0,
   pub readonly done_count: Size = 0,
   positions: Map<StepId, Position> = Map(),
+  // No pending step is larger than this, so limits that allow it needn't be tried on each of them.
+  size_bound: Resources = Resources { processors: 0, memory: 0 },
   // For each step that has started, how many were done by then. Only proofs use this.
   pub readonly turns: ProofOnly<List<Size>> = proof_only([]),
 }
@@ -34,6 +36,7 @@ pub type Plan {
   claim rules.memory_in_use(@nodes) + @free.memory == @limits.memory
   // Every step that may yet be launched would fit if it ran alone.
   claim rules.pending_are_within(@nodes, @limits)
+  claim rules.pending_are_within(@nodes, @size_bound) and rules.is_within(@size_bound, @limits)
   // **Order.** A step that has started has had all its needs met.
   claim every node in @nodes { needs_are_counted(node, @nodes) }
   claim every node in @nodes {
@@ -71,20 +74,25 @@ pub fn Plan.new(limits: Resources) -> Plan { Plan { limits, free: limits } }
 
 // Changes the limits, unless they'd leave a pending step no way to run, or be exceeded already.
 pub fn Plan.set_limits(edit self, limits: Resources) fails LimitsProblem {
-  // This comes first, so that a caller doesn't let the running steps end for nothing. It reads
-  // every step, but only when a limit goes down.
-  if not @limits.fits_in(limits) {
-    for node in @nodes {
-      if node.state is :pending and not node.step.resources.fits_in(limits) {
-        fail :below_pending(node.step.id)
-      }
-    }
-  }
-
+  // The pending steps come first, so that a caller doesn't let the running ones end for nothing.
+  size_bound = if @size_bound.fits_in(limits) { @size_bound } else { @largest_pending(limits) }
   taken = @limits.less(@free)
   if not taken.fits_in(limits) { fail :below_running }
   @limits = limits
   @free = limits.less(taken)
+  @size_bound = size_bound
+}
+
+// The least room that each pending step fits in. It fails at the first that's over the limits.
+fn Plan.largest_pending(self, limits: Resources) -> Resources fails LimitsProblem {
+  var largest = Resources { processors: 0, memory: 0 }
+  for node in @nodes {
+    if node.state is not :pending { continue }
+    if not node.step.resources.fits_in(limits) { fail :below_pending(node.step.id) }
+    largest = largest.raised_to(node.step.resources)
+  }
+
+  largest
 }
 
 pub spec fn Plan.position_of(self, id: StepId) -> Position? { @positions.get(id) }
@@ -203,6 +211,7 @@ fn Plan.append(edit self, take nodes: List<Node>) {
 
     link(edit @dependents, first + offset, node.needs)
     @positions[node.step.id] = first + offset
+    @size_bound = @size_bound.raised_to(node.step.resources)
   }
 
   @nodes.append(nodes)

@@ -29,6 +29,11 @@ pub fn Resources.capped_by(self, other: Resources) -> Resources {
   Resources { processors: min(@processors, other.processors), memory: min(@memory, other.memory) }
 }
 
+// The least that both fit in.
+pub fn Resources.raised_to(self, other: Resources) -> Resources {
+  Resources { processors: max(@processors, other.processors), memory: max(@memory, other.memory) }
+}
+
 // A 128-bit hash of some contents, made by the caller. The library only compares them.
 pub data Fingerprint { high: u64, low: u64 }
 

@@ -18,12 +18,13 @@ static std::mt19937_64 rng(1);
 
 // A build on a simulated clock. A step's id is its index in `steps`.
 struct Simulation {
-  const Resources limits;
+  Resources limits;
   Dispatcher build{limits};
+  std::optional<Resources> wanted_limits;
   std::vector<Step> steps;
   std::vector<bool> is_done;
   std::uint64_t now = 0;
-  std::size_t launched = 0, skipped = 0, holds = 0;
+  std::size_t launched = 0, skipped = 0, holds = 0, limit_changes = 0;
   std::function<void(StepId)> after_success = [](StepId) {};
   std::function<bool(StepId)> should_fail = [](StepId) { return false; };
 
@@ -45,7 +46,8 @@ struct Simulation {
     std::uint64_t processors = 0, memory = 0;
     for (;;) {
       build.tell_time(now);
-      Action action = build.next();
+      Action action = try_wanted_limits() ? build.next() : Action{Action::wait};
+      EXPECT(processors <= limits.processors && memory <= limits.memory);
       if (action.kind == Action::built || action.kind == Action::failed) return action.kind;
 
       if (action.kind == Action::wait) {
@@ -73,6 +75,20 @@ struct Simulation {
         running.push({now + step.duration_ms, step.id});
       }
     }
+  }
+
+  // As the README shows, this returns false while some running steps have to end first.
+  bool try_wanted_limits() {
+    if (!wanted_limits) return true;
+    try {
+      build.set_limits(*wanted_limits);
+    } catch (const RefusedLimits &refused) {
+      EXPECT(refused.kind == RefusedLimits::below_running);
+      return false;
+    }
+    limits = *std::exchange(wanted_limits, std::nullopt);
+    limit_changes++;
+    return true;
   }
 
   void end(StepId id) {
@@ -261,6 +277,23 @@ static void marks_and_one_size(StepId count) {
   });
 }
 
+// Once a second, the limits are set to the whole machine or to some part of it. One large step has
+// run by then, and doesn't keep them up.
+static void changing_limits(StepId count) {
+  Simulation sim(wide_limits);
+  sim.new_step().resources = wide_limits;
+  for (StepId id = 1; id < count; id++) sim.new_step({0});
+  std::uint64_t next_change = 0;
+  sim.after_success = [&](StepId) {
+    if (sim.now < next_change || sim.wanted_limits) return;
+    next_change = sim.now + 1000;
+    sim.wanted_limits = rng() % 2 ? wide_limits : Resources{std::uint32_t(8 + rng() % 57), 8000 + rng() % 56'000};
+  };
+  sim.build.add(sim.steps);
+  sim.expect_all_run();
+  EXPECT(sim.limit_changes > count / 100);
+}
+
 using Shape = void (*)(StepId);
 
 // Processor time, which doesn't count the time that other programs had the processor.
@@ -300,6 +333,7 @@ static void *run_shapes(void *argument) {
       {"marks, every size", marks_and_every_size},
       {"marks, short or small", marks_and_short_or_small},
       {"marks, one size", marks_and_one_size},
+      {"changing limits", changing_limits},
   };
   for (auto [name, shape] : shapes) {
     // A busy machine can spoil one measurement, but quadratic work is slow every time.
