@@ -101,6 +101,10 @@ export fn Dispatcher.add(edit self, steps: [Step]) fails Problem {
 
   claim if fails { identical(self, old self) }
   claim if succeeds { @plan.nodes.size == old @plan.nodes.size + steps.size }
+  claim if succeeds {
+    every step in steps { rules.is_within(step.resources, @plan.limits) }
+  }
+
   claim (old @plan.nodes).is_prefix_of(@plan.nodes)
   claim if succeeds {
     every i, step in steps {
@@ -421,6 +425,13 @@ fn Dispatcher.skip(edit self, at: Position, output: Fingerprint) {
   @queue.remove(at)
   @plan.skip(at, output)
   @unsettled.extend(@plan.dependents[at])
+  prove every other, node in @plan.nodes {
+    if other != at and not @unsettled.has(other) {
+      is_settled(node, @plan.nodes, @chains.lengths[other], @queue.slots[other])
+    }
+  } by {
+    only_needs_matter(node, old @plan.nodes, @plan.nodes)
+  }
 }
 
 fn Dispatcher.launch(edit self, at: Position) {

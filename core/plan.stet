@@ -132,6 +132,10 @@ pub fn Plan.add(edit self, steps: [Step]) -> List<Position> fails Problem {
   }
 
   claim if fails problem { rules.is_bad_batch(problem, steps, @nodes, @limits) }
+  claim if succeeds {
+    every step in steps { rules.is_within(step.resources, @limits) }
+  }
+
   claim rules.blocks_the_doomed(@nodes) and @limits == old @limits and only_appends(old self, self)
   claim if succeeds {
     every i, step in steps {
