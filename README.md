@@ -1,6 +1,6 @@
 # Build step dispatcher
 
-A library that tells a C++ build which step to launch next. It keeps within limits on processors and memory, favors the longest remaining chain, can hold room for a large step, accepts steps that are discovered along the way, and skips those whose inputs came out unchanged. You launch the processes and examine the files.
+A library that tells a C++ build which step to launch next. It keeps within limits on processors and memory, which may change during the build, favors the longest remaining chain, can hold room for a large step, accepts steps that are discovered along the way, and skips those whose inputs came out unchanged. You launch the processes and examine the files.
 
 ## Try it
 You need Stet, and gcc or clang with C++17.
@@ -59,7 +59,7 @@ int main() {
 - **Don't save a receipt** if one of the step's sources or its needs' outputs was written between your fingerprinting it and the step's end. The step may have read something else, and a later build could skip it wrongly. The demo checks each file's change time. Let nothing else write a step's own output until you've reported it.
 - **To add discovered work,** call `add`, and `add_need` for each existing step that has to wait for it. Do that before the next call of `next`, and also when the step that finds the work was skipped.
 - **A failure** blocks the steps that need it, and the rest go on.
-- **A mistake,** such as a cycle, an unknown id or a step that could never fit, throws `Refused`. Running out of memory aborts the process.
+- **A mistake,** such as a cycle, an unknown id or a step that's larger than the limits, throws `Refused`. Running out of memory aborts the process.
 - Only one thread at a time may use a Dispatcher. Leave each call 128 KiB of stack. That's the 76 KiB that the generated header asks for, and room for `next` to recurse.
 
 ## Hold room for a large step
@@ -84,10 +84,40 @@ If the highest-ranking marked step that's ready doesn't fit, it's the *holder*. 
 - **A time** is in milliseconds from 0 to 2^62, on any clock that never goes back. One that's outside that, or earlier than the last, throws `RefusedTime`.
 - **Durations matter more now.** A short step that runs late delays the holder. Once the due time has passed, no step is short.
 
+## Change the limits during a build
+Call `build.set_limits({processors, memory})` at any point, as often as you like. Later decisions go by the new limits, and so do the steps that you add. The call starts and ends nothing, so call `next` afterward, even if it last said to wait.
+
+Raising the limits always works. Lowering either one throws `RefusedLimits`, and keeps both old limits, in two cases:
+- **`below_running`:** the running steps take more than that, which is usual in a busy build. Stop calling `next`, since it would fill the room again, and try again after each report.
+- **`below_pending`:** the pending step `refused.step` is larger than that, so the build could never finish. Ask for at least its size, or carry on and try again later.
+
+```cpp
+// Returns false while some running steps have to end first.
+bool try_limits(Dispatcher &build, Resources wanted) {
+  try {
+    build.set_limits(wanted);
+  } catch (const RefusedLimits &refused) {
+    if (refused.kind == RefusedLimits::below_running) return false;
+    std::cout << "keeping the old limits for step " << refused.step << '\n';
+  }
+  return true;
+}
+
+std::optional<Resources> wanted;
+
+// Once a second, or when the editor opens or closes:
+wanted = editor_is_open ? Resources{4, 6000} : Resources{8, 8000};
+
+// In the loop, in place of `build.next()`:
+if (wanted && try_limits(build, *wanted)) wanted.reset();
+Action action = wanted ? Action{Action::wait} : build.next();
+```
+
 ## What's proved
 For every graph and every sequence of calls:
 - A step is launched or skipped only after everything it needs has succeeded or been skipped, and never twice. Only `next` starts a step, and only its own report ends it.
-- The running steps' declared processors and memory never add up to more than the limits.
+- The running steps' declared processors and memory never add up to more than the limits that were last accepted. A step is only added if it's within those.
+- New limits are accepted exactly when each pending step fits in them, and the running steps do together. Setting them changes no step's state, rank or expected end, and setting them to what they already are changes nothing. No other call changes them.
 - A step is skipped only if it matches its receipt, and launched only if it doesn't. The receipt from a success describes that run.
 - Skips come before launches, in the order of adding.
 - Of the ready steps that fit, have to run and aren't held back, the one that's launched heads the longest remaining chain. In a tie, it's the one that was added first.
@@ -111,16 +141,18 @@ Each of these would abort the process:
 - A chain's length, a step's depth or the count of launches reaching about 2^63, which would take billions of steps or calls.
 
 ## What's only tested
-- That a refused cycle names no step twice. Random builds are compared with a slow model, one decision at a time, under limits from none to the largest.
+- That a refused cycle names no step twice. Random builds are compared with a slow model, one decision at a time, under limits from none to the largest, both fixed and changing.
 - That a mark gets a large step started sooner, and that telling the time leaves fewer processors idle, in one simulated build.
 - That a rebuild leaves the same files as a clean build, after random edits, deletions and failures.
 - That the time doesn't grow quadratically, for the shapes of build below.
 - The C++ class and the demo, including files that change while the demo runs, and that older callers still compile.
 
 ## Speed
-A decision normally takes a few microseconds. [cpp/tests/scale.cpp](cpp/tests/scale.cpp) runs thirteen awkward shapes of build, and fails if one takes over 20 times as long as the same number of steps do in small builds. On one core, each took under 2 seconds with 100,000 steps, and 2 to 33 seconds with a million, in at most 1.7 GB with the caller's own data.
+A decision normally takes a few microseconds. [cpp/tests/scale.cpp](cpp/tests/scale.cpp) runs fourteen awkward shapes of build, and fails if one takes over 20 times as long as the same number of steps do in small builds. On one core, each took under 2 seconds with 100,000 steps, and 2 to 34 seconds with a million, in at most 1.7 GB with the caller's own data.
 
 Four of those shapes mark one step in a hundred, on 64 processors, and take 1 to 2 seconds with 100,000 steps. From the first marked step on, the ready steps are also indexed by size, which makes queueing one two or three times as slow. A build with no marks doesn't keep that index.
+
+Another changes its limits once a simulated second, and takes under a second with 100,000 steps. `set_limits` normally looks at no step. It may read them all if it goes below a step that's pending, or for the first time below one that no longer is. That takes about a millisecond for 100,000 steps, so if you keep getting `below_pending`, try once a second and not before every decision.
 
 Other shapes are much slower. A discovery or a failure costs time for each step whose chain or depth it changes, and for that step's neighbors. So a long run of them that each change many steps takes up to quadratic time. A decision also looks at each different number of processors that the ready steps ask for. Once a step has been marked, a launch, a report or a decision with a holder may look at every running step, which only matters if tens of thousands run at once.
 
