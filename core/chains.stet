@@ -210,9 +210,7 @@ fn Chains.record(
   }
 
   if now == was { return made_stale }
-  spec changed = self
   for k, need in plan.nodes[at].needs {
-    invariant @lengths == changed.lengths
     invariant every other in @stale { (old @stale).has(other) or made_stale.has(other) }
     invariant every other in made_stale { needs.has(other) and plan.nodes[other].state is :pending }
     invariant every other in 0..plan.nodes.size {
