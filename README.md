@@ -114,25 +114,39 @@ Action action = wanted ? Action{Action::wait} : build.next();
 ```
 
 ## What's proved
-For every graph and every sequence of calls:
-- A step is launched or skipped only after everything it needs has succeeded or been skipped, and never twice. Only `next` starts a step, and only its own report ends it.
-- The running steps' declared processors and memory never add up to more than the limits that were last accepted. A step is only added if it's within those.
-- New limits are accepted exactly when each pending step fits in them, and the running steps do together. Setting them changes no step's state, rank or expected end, and setting them to what they already are changes nothing. No other call changes them.
-- A step is skipped only if it matches its receipt, and launched only if it doesn't. The receipt from a success describes that run.
-- Skips come before launches, in the order of adding.
-- Of the ready steps that fit, have to run and aren't held back, the one that's launched heads the longest remaining chain. In a tie, it's the one that was added first.
-- The holder, its due time and the steps that are held back are just those that NOTES.md's rules give, and a wait names that holder and time. A step's expected end is fixed at its launch.
-- The due time is the first at which the holder is expected to fit. Launching a step that ranks below the holder doesn't move that time.
-- With no marked step, nothing is held back, whatever times are told.
-- The steps never need each other in a cycle.
-- A step is blocked exactly when something it needs has failed or is blocked.
-- No step is forgotten. `next` only says to wait if something is running and there's nothing to skip, and each ready step that fits is held back. It says `built` exactly when every step is done. It says `failed` only if some step has failed, and none is pending or running.
-- A valid call is accepted. A refused one changes nothing, and names a real fault. For a cycle, each step that it names needs the next, and the last needs the first, or would have.
-- `state` returns the state that these rules speak of, and refuses only an unknown id.
-- Whatever the steps, the trees that `next` recurses through stay shallow. It takes twice the steps to make a ranking two levels deeper, and the tree of sizes has at most 122 levels.
-- Every call comes to an end, with no index out of range and no sum that overflows, apart from the cases below.
+These hold for every graph and every sequence of calls.
 
-The proofs are about the Stet code, and stop at its exported functions. They say nothing about how long a call takes. They take your word for the fingerprints, the durations, the memory that a step takes, and how it ended.
+**Order**
+- A step is launched or skipped only after everything it needs has succeeded or been skipped, and never twice. Only `next` starts a step, and only its own report ends it.
+- Of the ready steps that fit, have to run and aren't held back, the one that's launched heads the longest remaining chain. In a tie, it's the one that was added first.
+- The steps never need each other in a cycle.
+
+**Limits**
+- The running steps' declared processors and memory never add up to more than the limits that were last accepted. A step is only added if it's within those.
+- New limits are accepted exactly when each pending step would fit in them alone, and the running steps fit in them together. So lowering them may be refused until the build is over.
+- Setting the limits changes no step's state, rank or expected end. Setting them to what they already are changes nothing. Only `set_limits` changes them.
+
+**Skipping**
+- A step is skipped only if its fingerprints match its receipt, and launched only if they don't. Skips come before launches, in the order of adding.
+- A receipt holds the fingerprints that you gave for the step's sources, its needs' outputs and its own output.
+
+**Holding room**
+- The holder, its due time and the steps that are held back follow the rules in NOTES.md, and a wait names that holder and time. A step's expected end is fixed at its launch.
+- The due time is the first at which the holder is expected to fit. Launching a step that ranks below the holder doesn't move that time, though launching one above it or changing the limits may.
+- With no marked step, nothing is held back, whatever times are told.
+
+**Failing and finishing**
+- A step is blocked exactly when something it needs has failed or is blocked.
+- `next` only says to wait if something is running, there's nothing to skip, and each ready step that fits is held back.
+- No step is forgotten. `next` says `built` exactly when every step has succeeded or been skipped. It says `failed` only if some step has failed, and none is pending or running.
+
+**Calls**
+- A valid call is accepted. A refused one changes nothing, and names a real fault, though there may be others. For a cycle, it names steps that would each need the next, with the last needing the first.
+- `state` returns a step's true state, and refuses only an unknown id.
+- Every call comes to an end, with no index out of range and no sum that overflows, apart from the cases in the next section.
+- `next` never recurses deeply, however many steps there are and however long their chains.
+
+The proofs cover the Stet code, and not the C++ class or the demo. They say nothing about how long a call takes. They take your word for the fingerprints, the durations, what a step takes, and how it ended. So they don't show that a skipped step's file is up to date: that also takes fingerprints of what the step really read and wrote. [REVIEWS.md](REVIEWS.md) has cases where the demo gets that wrong.
 
 ## What's only checked at run time
 Each of these would abort the process:
