@@ -38,3 +38,47 @@ These are all as documented, but could hurt a user.
 - Threads and fibers with 128 KiB of stack, one build handed between threads, and 1,200 builds on four threads, whose memory stayed level.
 - The demo with odd and repeated names, an empty manifest, missing and swapped assets, receipts cut short, and its output in the assets' folder. A manifest with CRLF line ends, or an asset named `..`, fails with an error.
 - The generated header lists the six `claim every method` rules as "not proved". The prover does hold the code to them: it refused a scratch copy in which I broke two.
+
+## 2027-01-06, second review, at 16937eb
+I looked where the review above didn't, and didn't try its bugs again. The code hasn't changed since. I found no wrong answer from the library either, but one kind of rebuild takes minutes. The demo has five more bugs, and one of them empties a source file.
+
+### Bugs, worst first
+The demo's start with `a` as a fresh copy of examples/assets, and no `o`.
+
+1. **Demo: it empties a source file once duplicate files have been merged into hard links.** An asset with no comments is the same as its cooked copy, so a tool that saves disk space links the two.
+   ```sh
+   echo 'hero: 1' > a/hero.txt; asset_build a o
+   hardlink -c a o                   # Or: ln -f a/hero.txt o/cooked/hero
+   echo 'hero: shield' >> a/hero.txt; asset_build a o
+   ```
+   It should pack both lines, or refuse, since a build must never destroy its sources. It exits with 0, a/hero.txt has 0 bytes, and the pack has no hero. A symbolic link at o/cooked/hero empties the source too.
+
+   Linking only within `o` gives a wrong pack. Copy a/hero.txt to a/dragon.txt, build, run `hardlink -c o`, and write `dragon: new` to a/dragon.txt. The next four builds exit with 0, and by turns pack two dragons and no hero, or two heroes and no dragon.
+2. **Library: a rebuild takes minutes if a ready step with a receipt keeps gaining needs.** Use limits of {8, 0}. Add N default steps, and then a `pack` of 8 processors, which ranks last and waits for room until they're all done. Run the README's first loop, and after each step's success, call `add_need(pack, step)`. Then do it all again, giving `pack` its receipt and output from the first build.
+
+   | N | First build | With the receipt |
+   |-|-|-|
+   | 10,000 | 0.02 s | 2.3 s |
+   | 50,000 | 0.09 s | 88 s |
+   | 100,000 | 0.18 s | 324 s |
+
+   The decisions are right, but the second build should take about as long as the first. This isn't one of the README's slow shapes, which the owner accepted: each need is already done, so no chain or depth changes, and no step is marked.
+3. **Demo: an edit through a memory map, later undone, leaves a stale pack.** Add 100 assets named a0 to a99, so that the hero is cooked late. Map a/hero.txt shared and writable, and change `100` to `200`. Start a build, and change it to `300` at the first "ran cook". After the build, put back `200`, and close the file. By rule 4, the next build should cook the hero again. It skips every step, and the pack says 300. That happened in 5 tries of 5, and in none of 5 with plain writes.
+4. **Demo: a missing asset can be passed off as current.** Move a/hero.txt away, and build. Bring it back as `cook hero` starts, and move it away again before that step ends (timed with a stand-in `sh`). The next build should fail, as a clean one does. It skips every step and exits with 0, with the hero still in the pack.
+5. **Demo, minor: one bad asset stops the good ones.** Replace a/dragon.txt with a folder. It should print "failed cook dragon" and cook the others, as it does for a missing file. It cooks nothing, and stops with "basic_filebuf::underflow error reading the file: Is a directory", which names no file.
+6. **Demo, minor: it can't build if its parent ignores SIGCHLD,** as a daemon might. It should build as usual. It prints "can't wait for a step", and exits with 1.
+
+### For the owner to decide
+- **Lowering the limits can shut out a step that's discovered later.** Begin with {8, 8000}, a scan, and a pack that needs it. Set {4, 6000} while the scan runs. It then finds a step of 7,000 memory, which is refused, as the ticket asks, even if it's current. A caller that keeps it for later can't make the pack wait: `add_need` is refused, and `next` launches the pack without it. The README doesn't warn of that.
+- **One step that overruns can idle the machine behind a holder.** I simulated 8 processors, 4,000 steps of 1 s, and a marked step of 8 processors and 2 s, telling the time throughout. One running step was given as 5 s, and took 600. The build took 1,099 s, against 602 s with no mark. That follows the rules, but a first build has only guesses for durations.
+- **A receipt also makes the known slow failures much slower.** In a rebuild of 99,001 steps, a step with 33,000 needs waited for room while 33,000 failures blocked the steps that need it. That took 46 s with its receipt, and 6 s without.
+- **`set_limits` can be slower than the README says.** It says that going below a step that's no longer pending only reads every step "for the first time". With 100,000 steps and one large one done, 2,000 `below_running` refusals in a row averaged 0.77 ms, against 0.002 ms without that step. That's harmless once a second, but the README's loop tries after each report.
+- **The demo itself can take more memory than its limit.** With an asset of 1,100 MiB, the peak was 1,923 MiB, where its steps share 1,000.
+- **The demo's pack runs two assets together** if the first has no final newline, as in `castle: 4dragon: 900 health`.
+
+### What else I tried, and found right
+- Builds of about 100,000 steps, each of which ended as built in 0.2 to 3.1 s: ids and fingerprints with regular bit patterns, a dense ladder, up to 1.5 million discovered needs, discoveries on either side of one hub, and marks among steps whose sizes and durations trade off.
+- One need repeated 300,000 times, and a cycle of a million steps, which was refused with each step named once.
+- The library in a static program, under C++23 with LTO, and in a plugin that was loaded and unloaded 1,500 times. Also before and after `main`, after `fork` in a threaded host, with no file descriptors left, and with a new thread for each step. Memory stayed level in the plugin and with those threads.
+- The C++ interface tests and the demo from three earlier versions compile with no warning against today's library, and run.
+- The demo with 20,000 assets, its standard streams closed, its output folder moved, receipts swapped between steps, and a failure that was then mended.
