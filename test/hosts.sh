@@ -24,3 +24,4 @@ compile cpp/tests/scale.cpp scale -O2
 
 compile examples/asset_build.cpp asset_build -O1
 sh examples/asset_build_test.sh "$work/asset_build"
+sh examples/overlap_test.sh "$work/asset_build"
