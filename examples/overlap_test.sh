@@ -56,3 +56,58 @@ for _ in $(seq 200); do
   [ $built = 1 ] || fail 'both were refused'
   expect_recovery
 done
+
+# Stand-ins for the steps' tools. They count their calls, and stop before or after the one that HOLD
+# names, until a second build has ended or has said that it's waiting.
+mkdir tools
+cat > tools/sh <<'END'
+#!/bin/sh
+real_path=${PATH#*:}
+hold() {
+  echo "$DEMO" > held
+  for _ in $(seq 1000); do
+    if [ -s second.status ] || [ -s second.errors ]; then return; fi
+    sleep 0.01
+  done
+}
+
+call=1
+until (set -C; : > "calls/$call") 2> /dev/null; do call=$((call + 1)); done
+if [ "$HOLD" = "before-$call" ]; then hold; fi
+"$(PATH=$real_path command -v "${0##*/}")" "$@" || exit
+if [ "$HOLD" = "after-$call" ]; then hold; fi
+END
+chmod +x tools/sh
+for tool in sed sort cat; do ln -s sh tools/$tool; done
+
+# Usage: start_held_build HOLD
+start_held_build() {
+  rm -rf calls held second.*
+  mkdir calls
+  HOLD=$1 PATH="$work/tools:$PATH" /bin/sh -c 'DEMO=$$ exec "$0" assets out' "$program" > first.log 2>&1 &
+  for _ in $(seq 1000); do
+    if [ -s held ]; then return; fi
+    sleep 0.01
+  done
+  fail 'the build never got that far'
+}
+
+# Wherever one build has got to, a second that exits with 0 leaves the right pack, and it stays right.
+start_afresh 'counting the calls'
+mkdir calls
+PATH="$work/tools:$PATH" "$program" assets out > log
+for call in $(ls calls); do
+  for moment in before after; do
+    start_afresh "a second build $moment call $call of the first"
+    start_held_build "$moment-$call"
+    printf 'hero\ndragon\n' > assets/manifest.txt
+    echo h > assets/hero.txt
+    timeout 5 "$program" assets clean > log || fail 'a build into another folder was held up'
+
+    build_as second
+    if has_built second; then expect_right_pack 'as the second build ends'; fi
+    wait
+    if has_built second; then expect_right_pack 'once the first has ended too'; fi
+    expect_recovery
+  done
+done
