@@ -2,11 +2,14 @@
 //
 // `scan` reads ASSETS/manifest.txt, and so discovers a `cook` step for each asset that it names.
 // `pack` joins what those write. Cooking drops comments, so editing one doesn't run `pack` again.
+#include <fcntl.h>
 #include <spawn.h>
+#include <sys/file.h>
 #include <sys/stat.h>
 #include <sys/wait.h>
 #include <unistd.h>
 
+#include <cerrno>
 #include <chrono>
 #include <filesystem>
 #include <fstream>
@@ -89,6 +92,18 @@ struct History {
   }
 };
 
+// Waits until no other build is using the folder, and keeps the others out until this process ends.
+// The lock is on the folder itself, since a lock file could be deleted or linked to another.
+static void lock(const fs::path &folder) {
+  const int handle = open(folder.c_str(), O_RDONLY | O_CLOEXEC);
+  if (flock(handle, LOCK_EX | LOCK_NB) == 0) return;
+  if (errno == EWOULDBLOCK) {
+    std::cerr << "waiting for another build in " << folder.string() << '\n';
+    if (flock(handle, LOCK_EX) == 0) return;
+  }
+  throw std::runtime_error("can't lock " + folder.string());
+}
+
 struct Job {
   std::string name;
   std::string script;  // For sh, with the source as $1, the output as $2 and the output folder as $3.
@@ -100,6 +115,8 @@ struct Job {
 class Build {
  public:
   Build(fs::path assets, fs::path out) : assets_(fs::absolute(assets)), out_(fs::absolute(out)) {
+    fs::create_directories(out_);
+    lock(out_);
     fs::create_directories(out_ / "cooked");
     fs::create_directories(out_ / "history");
     add({"scan", R"(sed '/^#/d; /^$/d' "$1" > "$2" && sort -u -o "$2" "$2")", assets_ / "manifest.txt",
