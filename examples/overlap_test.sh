@@ -1,5 +1,5 @@
 #!/bin/sh
-# Runs builds of the demo at the same time, and checks the pack that they leave.
+# Runs builds of the demo at the same time, or kills one, and checks the pack that they leave.
 # Usage: overlap_test.sh PROGRAM
 set -e
 
@@ -110,4 +110,26 @@ for call in $(ls calls); do
     if has_built second; then expect_right_pack 'once the first has ended too'; fi
     expect_recovery
   done
+done
+
+for signal in TERM KILL; do
+  start_afresh "a build that's sent $signal as it packs"
+  for n in $(seq 0 299); do
+    echo "x$n" > "assets/x$n.txt"
+    echo "x$n" >> assets/manifest.txt
+  done
+  "$program" assets out > log
+  seq 100 > assets/castle.txt
+  # Packing follows the castle, and takes a while. The pipe only ends when the steps have too.
+  /bin/sh -c 'echo $$ > demo; exec "$0" assets out' "$program" 2>&1 | {
+    grep -q 'ran cook castle'
+    sleep 0.03
+    kill -s $signal "$(cat demo)" || echo 'the build ended before it could be killed'
+    echo c > assets/castle.txt
+    build_as second
+    cat > first.log
+  }
+  "$program" assets clean > log
+  expect_recovery
+  [ "$(wc -c < out/game.pack)" -eq 1460 ] || fail "the pack isn't 1,460 bytes"
 done
