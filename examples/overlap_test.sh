@@ -80,11 +80,11 @@ END
 chmod +x tools/sh
 for tool in sed sort cat; do ln -s sh tools/$tool; done
 
-# Usage: start_held_build HOLD
+# Usage: start_held_build HOLD. The pipe makes `wait` wait for its steps too, even if it's killed.
 start_held_build() {
   rm -rf calls held second.*
   mkdir calls
-  HOLD=$1 PATH="$work/tools:$PATH" /bin/sh -c 'DEMO=$$ exec "$0" assets out' "$program" > first.log 2>&1 &
+  HOLD=$1 PATH="$work/tools:$PATH" /bin/sh -c 'DEMO=$$ exec "$0" assets out' "$program" 2>&1 | cat > first.log &
   for _ in $(seq 1000); do
     if [ -s held ]; then return; fi
     sleep 0.01
@@ -92,23 +92,27 @@ start_held_build() {
   fail 'the build never got that far'
 }
 
-# Wherever one build has got to, a second that exits with 0 leaves the right pack, and it stays right.
+# Wherever one build has got to, and whether or not it's killed there, a second that exits with 0
+# leaves the right pack, and it stays right.
 start_afresh 'counting the calls'
 mkdir calls
 PATH="$work/tools:$PATH" "$program" assets out > log
 for call in $(ls calls); do
   for moment in before after; do
-    start_afresh "a second build $moment call $call of the first"
-    start_held_build "$moment-$call"
-    printf 'hero\ndragon\n' > assets/manifest.txt
-    echo h > assets/hero.txt
-    timeout 5 "$program" assets clean > log || fail 'a build into another folder was held up'
+    for fate in running killed; do
+      start_afresh "a second build, with the first $fate $moment call $call"
+      start_held_build "$moment-$call"
+      if [ $fate = killed ]; then kill -s KILL "$(cat held)"; fi
+      printf 'hero\ndragon\n' > assets/manifest.txt
+      echo h > assets/hero.txt
+      timeout 5 "$program" assets clean > log || fail 'a build into another folder was held up'
 
-    build_as second
-    if has_built second; then expect_right_pack 'as the second build ends'; fi
-    wait
-    if has_built second; then expect_right_pack 'once the first has ended too'; fi
-    expect_recovery
+      build_as second
+      if has_built second; then expect_right_pack 'as the second build ends'; fi
+      wait
+      if has_built second; then expect_right_pack 'once the first has ended too'; fi
+      expect_recovery
+    done
   done
 done
 
