@@ -19,7 +19,7 @@ The ticket on changing the limits says that each may go down. In two cases that 
 11. A build with no marked step holds nothing back, and gets the same decisions whatever times it tells.
 12. Changing the limits never starts or ends a step.
 13. Setting the limits to what they already are changes no decision.
-14. However earlier builds of the demo overlapped, a build of unchanging assets that exits with 0 leaves the pack that a clean build would, and no earlier build spoils it afterward.
+14. However earlier builds of the demo were killed or overlapped, a build of unchanging assets that exits with 0 leaves the pack that a clean build would, and no earlier build spoils it afterward.
 
 ## Other rules
 - A step's chain is its own duration plus the longest chain among the steps that need it. A step that may yet be skipped counts in full, and a blocked one doesn't count.
@@ -45,4 +45,4 @@ The ticket on changing the limits says that each may go down. In two cases that 
 - A step that ranks below the holder, marked or not, is *held back* unless it fits in the spare room or is *short*: the time now plus its duration is strictly before the due time. Until a time has been told, no step is short.
 - A step that ranks above the holder is never held back, even if that delays the holder. Nor is a skip.
 - An answer of wait gives the holder and its due time, if there is one. That time may have passed.
-- The demo says so and waits while another build is using its output folder. Builds into different folders don't wait for each other.
+- The demo says so and waits while another build is using its output folder, or a killed one's steps are still running. Builds into different folders don't wait for each other.

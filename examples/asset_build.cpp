@@ -92,10 +92,11 @@ struct History {
   }
 };
 
-// Waits until no other build is using the folder, and keeps the others out until this process ends.
-// The lock is on the folder itself, since a lock file could be deleted or linked to another.
+// Waits until no other build is using the folder, and keeps the others out until this one and all its
+// steps have ended. The lock is on the folder itself, since a lock file could be deleted or linked.
 static void lock(const fs::path &folder) {
-  const int handle = open(folder.c_str(), O_RDONLY | O_CLOEXEC);
+  // The steps inherit this handle, since they outlive us if we're killed. A shell may reuse 0 to 9.
+  const int handle = fcntl(open(folder.c_str(), O_RDONLY | O_CLOEXEC), F_DUPFD, 10);
   if (flock(handle, LOCK_EX | LOCK_NB) == 0) return;
   if (errno == EWOULDBLOCK) {
     std::cerr << "waiting for another build in " << folder.string() << '\n';
