@@ -57,3 +57,72 @@ echo 'dragon: new' > assets/dragon.txt
 build
 expect_lines out/game.pack "$castle" 'dragon: new' "$hero"
 expect_all_skipped
+
+# In this project the manifest, the names, the assets and their cooked copies are all the same, so a
+# link between any two of those leaves every step current.
+start_afresh 'building the twins'
+rm assets/*
+for name in manifest dragon hero; do printf 'dragon\nhero\n' > assets/$name.txt; done
+build
+mkdir -p twins/other/folder
+cp assets/hero.txt twins/other/file
+cp -R out/cooked/. twins/other/folder
+mv assets out twins
+
+start_as_twins() {
+  scene=$1
+  rm -rf assets out other
+  cp -R twins/. .
+}
+
+# Usage: edit NAME. The comment makes the file differ from what's made of it.
+edit() {
+  case $1 in
+    manifest) printf '# Just one.\nhero\n' > assets/manifest.txt ;;
+    *) printf '# New.\n%s: new\n' "$1" > "assets/$1.txt" ;;
+  esac
+}
+
+all_but_the_output() { grep -r '' assets other | sort; }
+
+expect_right_pack() {
+  grep -v '^#' assets/manifest.txt | while read -r name; do grep -v '^#' "assets/$name.txt"; done |
+    cmp -s - out/game.pack || fail 'the pack is wrong'
+}
+
+# Usage: try_link KIND PLACES TARGET EDIT. Whatever is linked to what, the build succeeds with the right
+# pack and changes nothing outside its folder, and the next has nothing to do.
+try_link() {
+  start_as_twins "ln $1 $3 $2, and an edit of $4"
+  for place in $2; do
+    rm -r "$place"
+    ln "$1" "$work/$3" "$place"
+  done
+  edit "$4"
+  before=$(all_but_the_output)
+  build
+  [ "$(all_but_the_output)" = "$before" ] || fail 'a file outside the output folder was changed'
+  expect_right_pack
+  expect_all_skipped
+}
+
+made='out/names out/cooked/dragon out/cooked/hero out/game.pack'
+for edited in hero manifest; do
+  for places in $made 'out/history/*'; do
+    for target in assets/manifest.txt assets/dragon.txt assets/hero.txt other/file $made; do
+      if [ $target = "$places" ]; then continue; fi
+      for kind in -f -sf; do try_link $kind "$places" $target $edited; done
+    done
+    for target in other/missing other/folder "$places"; do try_link -sf "$places" "$target" $edited; done
+  done
+  for place in out/cooked out/history; do
+    for target in assets other/folder other/missing; do try_link -sf $place $target $edited; done
+  done
+done
+
+# A link alone makes no step run.
+for kind in -f -sf; do
+  start_as_twins "ln $kind, and no edit"
+  for place in out/names out/cooked/*; do ln $kind "$work/assets/hero.txt" "$place"; done
+  expect_all_skipped
+done
