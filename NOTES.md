@@ -20,6 +20,7 @@ The ticket on changing the limits says that each may go down. In two cases that 
 12. Changing the limits never starts or ends a step.
 13. Setting the limits to what they already are changes no decision.
 14. However earlier builds of the demo were killed or overlapped, a build of unchanging assets that exits with 0 leaves the pack that a clean build would, and no earlier build spoils it afterward.
+15. The demo never changes a source file's contents, or those of any file that one in its output folder is linked to.
 
 ## Other rules
 - A step's chain is its own duration plus the longest chain among the steps that need it. A step that may yet be skipped counts in full, and a blocked one doesn't count.
@@ -46,3 +47,5 @@ The ticket on changing the limits says that each may go down. In two cases that 
 - A step that ranks above the holder is never held back, even if that delays the holder. Nor is a skip.
 - An answer of wait gives the holder and its due time, if there is one. That time may have passed.
 - The demo says so and waits while another build is using its output folder, or a killed one's steps are still running. Builds into different folders don't wait for each other.
+- As it starts, the demo replaces each of its own files that's a hard or symbolic link with a copy, so a link alone makes no step run. A link to anything but a readable file is removed, even in place of the folder cooked or history.
+- A step of the demo that fails or is killed leaves its last output as it was.

@@ -92,38 +92,86 @@ struct History {
   }
 };
 
-// Waits until no other build is using the folder, and keeps the others out until this one and all its
-// steps have ended. The lock is on the folder itself, since a lock file could be deleted or linked.
-static void lock(const fs::path &folder) {
-  // The steps inherit this handle, since they outlive us if we're killed. A shell may reuse 0 to 9.
-  const int handle = fcntl(open(folder.c_str(), O_RDONLY | O_CLOEXEC), F_DUPFD, 10);
-  if (flock(handle, LOCK_EX | LOCK_NB) == 0) return;
-  if (errno == EWOULDBLOCK) {
-    std::cerr << "waiting for another build in " << folder.string() << '\n';
-    if (flock(handle, LOCK_EX) == 0) return;
+// The folder that a build writes to, which it has to itself.
+class OutputFolder {
+ public:
+  explicit OutputFolder(const fs::path &where) {
+    fs::create_directories(where);
+    root_ = fs::canonical(where);
+    lock();
+    fs::remove_all(root_ / drafts);
+    fs::create_directory(root_ / drafts);
+    for (const char *name : {"names", "game.pack"}) unshare(name);
+    for (const fs::path folder : {"cooked", "history"}) {
+      if (fs::is_symlink(root_ / folder)) fs::remove(root_ / folder);
+      fs::create_directory(root_ / folder);
+      fs::create_directory(draft(folder));
+      for (const auto &entry : list(root_ / folder)) unshare(folder / entry.path().filename());
+    }
   }
-  throw std::runtime_error("can't lock " + folder.string());
-}
+
+  ~OutputFolder() {
+    std::error_code ignored;  // The next build removes what's left.
+    fs::remove_all(root_ / drafts, ignored);
+  }
+
+  const fs::path &root() const { return root_; }
+
+  // Where a new version of a file is written.
+  fs::path draft(const fs::path &name) const { return root_ / drafts / name; }
+
+  // Puts the draft in the file's place. The old file is never written, so nor is any that it's linked to.
+  void publish(const fs::path &name) const { fs::rename(draft(name), root_ / name); }
+
+ private:
+  static constexpr const char *drafts = ".asset_build_drafts";
+
+  static std::vector<fs::directory_entry> list(const fs::path &folder) { return {fs::directory_iterator(folder), {}}; }
+
+  // Waits until no other build is using the folder, and keeps the others out until this one and all its
+  // steps have ended. The lock is on the folder itself, since a lock file could be deleted or linked.
+  void lock() const {
+    // The steps inherit this handle, since they outlive us if we're killed. A shell may reuse 0 to 9.
+    const int handle = fcntl(open(root_.c_str(), O_RDONLY | O_CLOEXEC), F_DUPFD, 10);
+    if (flock(handle, LOCK_EX | LOCK_NB) == 0) return;
+    if (errno == EWOULDBLOCK) {
+      std::cerr << "waiting for another build in " << root_.string() << '\n';
+      if (flock(handle, LOCK_EX) == 0) return;
+    }
+    throw std::runtime_error("can't lock " + root_.string());
+  }
+
+  // Replaces a link with a copy, or removes it if there's no file to copy. This comes before anything is
+  // examined, or one step's output could change another's contents, or the change time of a file it reads.
+  void unshare(const fs::path &name) const {
+    const fs::path file = root_ / name;
+    if (!fs::is_symlink(file) && !(fs::is_regular_file(file) && fs::hard_link_count(file) > 1)) return;
+    std::error_code error;
+    fs::copy_file(file, draft(name), error);
+    if (!error) return publish(name);
+    fs::remove(draft(name));
+    fs::remove(file);
+  }
+
+  fs::path root_;
+};
 
 struct Job {
   std::string name;
-  std::string script;  // For sh, with the source as $1, the output as $2 and the output folder as $3.
+  std::string script;  // For sh, with the source as $1, the output's draft as $2 and the output folder as $3.
   File source;         // Has no path if it only reads other steps' outputs.
-  File output;
+  fs::path writes;     // In the output folder.
   Resources resources;
+  File output = {};
 };
 
 class Build {
  public:
-  Build(fs::path assets, fs::path out) : assets_(fs::absolute(assets)), out_(fs::absolute(out)) {
-    fs::create_directories(out_);
-    lock(out_);
-    fs::create_directories(out_ / "cooked");
-    fs::create_directories(out_ / "history");
+  Build(fs::path assets, fs::path out) : assets_(fs::absolute(assets)), out_(out) {
     add({"scan", R"(sed '/^#/d; /^$/d' "$1" > "$2" && sort -u -o "$2" "$2")", assets_ / "manifest.txt",
-         out_ / "names", {1, 10 * mib}}, {});
+         "names", {1, 10 * mib}}, {});
     add({"pack", R"(while IFS= read -r name; do cat "$3/cooked/$name" || exit; done < "$3/names" > "$2")", {},
-         out_ / "game.pack", {2, 800 * mib}}, {id_of("scan")});
+         "game.pack", {2, 800 * mib}}, {id_of("scan")});
   }
 
   bool run() {
@@ -142,7 +190,7 @@ class Build {
   }
 
  private:
-  fs::path history_path(StepId id) const { return out_ / "history" / std::to_string(id); }
+  static fs::path history_name(StepId id) { return "history/" + std::to_string(id); }
 
   void add(Job job, std::vector<StepId> needs) {
     Step step;
@@ -154,8 +202,9 @@ class Build {
     sources << job.script << '\n';
     if (auto source = job.source.examine()) sources << *source;
     step.sources = fingerprint(sources.str());
+    job.output = out_.root() / job.writes;
     step.output_on_disk = job.output.examine();
-    if (auto past = History::load(history_path(step.id))) {
+    if (auto past = History::load(out_.root() / history_name(step.id))) {
       step.duration_ms = past->duration_ms;
       step.last_run = past->receipt;
     }
@@ -168,11 +217,11 @@ class Build {
     std::cout << how << ' ' << jobs_.at(id).name << std::endl;
     if (id != id_of("scan")) return;
 
-    std::ifstream names(out_ / "names");
+    std::ifstream names(out_.root() / "names");
     if (!names) throw std::runtime_error("can't read the scan's output");
     for (std::string name; std::getline(names, name);) {
       if (name.find('/') != std::string::npos) throw std::runtime_error("an asset's name has a slash: " + name);
-      add({"cook " + name, R"(sed '/^#/d' "$1" > "$2")", assets_ / (name + ".txt"), out_ / "cooked" / name,
+      add({"cook " + name, R"(sed '/^#/d' "$1" > "$2")", assets_ / (name + ".txt"), "cooked/" + name,
            {1, 400 * mib}}, {});
       dispatcher_.add_need(id_of("pack"), id_of("cook " + name));
     }
@@ -185,8 +234,9 @@ class Build {
 
   void launch(StepId id) {
     const Job &job = jobs_.at(id);
-    const char *args[] = {"sh", "-c", job.script.c_str(), "sh", job.source.path.c_str(), job.output.path.c_str(),
-                          out_.c_str(), nullptr};
+    const fs::path draft = out_.draft(job.writes);
+    const char *args[] = {"sh", "-c", job.script.c_str(), "sh", job.source.path.c_str(), draft.c_str(),
+                          out_.root().c_str(), nullptr};
     pid_t child;
     if (posix_spawnp(&child, "sh", nullptr, nullptr, const_cast<char **>(args), environ) != 0) return failed(id);
     running_[child] = {id, Clock::now()};
@@ -210,14 +260,20 @@ class Build {
     running_.erase(child);
     auto elapsed = std::chrono::ceil<std::chrono::milliseconds>(Clock::now() - started);
 
-    std::optional<Fingerprint> output = status == 0 ? jobs_.at(id).output.examine() : std::nullopt;
+    if (status != 0) return failed(id);
+    out_.publish(jobs_.at(id).writes);
+    std::optional<Fingerprint> output = jobs_.at(id).output.examine();
     if (!output) return failed(id);
     Receipt receipt = dispatcher_.report_success(id, *output);
-    if (may_save(id, receipt)) History{std::uint32_t(elapsed.count()), receipt}.save(history_path(id));
+    if (may_save(id, receipt)) {
+      History{std::uint32_t(elapsed.count()), receipt}.save(out_.draft(history_name(id)));
+      out_.publish(history_name(id));
+    }
     finished("ran", id);
   }
 
-  fs::path assets_, out_;
+  fs::path assets_;
+  OutputFolder out_;
   Dispatcher dispatcher_{{4, 1000 * mib}};
   std::map<StepId, Job> jobs_;
   std::map<pid_t, std::pair<StepId, Clock::time_point>> running_;

@@ -51,7 +51,7 @@ grep -q shield out/game.pack
 mkdir tools
 cat > tools/sh <<'END'
 #!/bin/sh
-case $5 in */out/"$STEP") ;; *) exec /bin/sh "$@" ;; esac
+case $5 in */out/*/"$STEP") ;; *) exec /bin/sh "$@" ;; esac
 if [ -e "$FILE" ]; then cp -p "$FILE" original && echo dragon > "$FILE"; fi
 /bin/sh "$@" || exit
 # A file's times only move on with the clock's tick.

@@ -67,6 +67,7 @@ build
 mkdir -p twins/other/folder
 cp assets/hero.txt twins/other/file
 cp -R out/cooked/. twins/other/folder
+mkfifo twins/other/pipe
 mv assets out twins
 
 start_as_twins() {
@@ -113,7 +114,7 @@ for edited in hero manifest; do
       if [ $target = "$places" ]; then continue; fi
       for kind in -f -sf; do try_link $kind "$places" $target $edited; done
     done
-    for target in other/missing other/folder "$places"; do try_link -sf "$places" "$target" $edited; done
+    for target in other/missing other/folder other/pipe "$places"; do try_link -sf "$places" "$target" $edited; done
   done
   for place in out/cooked out/history; do
     for target in assets other/folder other/missing; do try_link -sf $place $target $edited; done
@@ -125,4 +126,22 @@ for kind in -f -sf; do
   start_as_twins "ln $kind, and no edit"
   for place in out/names out/cooked/*; do ln $kind "$work/assets/hero.txt" "$place"; done
   expect_all_skipped
+done
+
+# A link may also be made after the build has begun. This shell makes one as each step starts.
+mkdir tools
+cat > tools/sh <<'END'
+#!/bin/sh
+if [ -n "$4" ]; then ln "$KIND" "$4" "$6/${5#*/out/*/}"; fi
+exec /bin/sh "$@"
+END
+chmod +x tools/sh
+for kind in -f -sf; do
+  start_as_twins "ln $kind, from each step's source to its output, as it starts"
+  edit manifest
+  edit hero
+  before=$(all_but_the_output)
+  (KIND=$kind PATH="$work/tools:$PATH" && export KIND && build)
+  [ "$(all_but_the_output)" = "$before" ] || fail 'a source was changed'
+  expect_right_pack
 done
