@@ -145,3 +145,16 @@ for kind in -f -sf; do
   [ "$(all_but_the_output)" = "$before" ] || fail 'a source was changed'
   expect_right_pack
 done
+
+# A source may be the link, so that its contents are kept in the output folder.
+start_afresh "an asset that's a link to its cooked copy"
+echo 'hero: 1' > assets/hero.txt
+build
+ln -sf ../out/cooked/hero assets/hero.txt
+echo 'hero: shield' >> assets/hero.txt
+build
+expect_lines out/game.pack "$castle" "$dragon" 'hero: 1' 'hero: shield'
+expect_all_skipped
+echo '# A comment.' >> assets/hero.txt
+"$program" assets out > log 2> errors || true
+expect_lines assets/hero.txt 'hero: 1' 'hero: shield' '# A comment.'
