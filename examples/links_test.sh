@@ -158,3 +158,42 @@ expect_all_skipped
 echo '# A comment.' >> assets/hero.txt
 "$program" assets out > log 2> errors || true
 expect_lines assets/hero.txt 'hero: 1' 'hero: shield' '# A comment.'
+
+# However a source leads into the output folder, it's left alone. The build may have to be refused.
+expect_sources_kept() {
+  before=$(grep '' assets/*.txt)
+  status=0
+  "$program" assets out > log 2> errors || status=$?
+  [ "$(grep '' assets/*.txt)" = "$before" ] || fail 'a source was changed'
+  if [ $status = 0 ]; then expect_right_pack; else [ $status = 1 ] && [ -s errors ] || fail 'no reason was given'; fi
+}
+
+for name in manifest hero; do
+  for target in $made $(cd twins && echo out/history/*); do
+    for route in straight 'through a link outside' 'to a link outside' 'to a linked folder'; do
+      start_as_twins "$name is linked to $target, $route"
+      ln -sf "../$target" assets/$name.txt
+      case $route in
+        through*) ln -s "$work/${target%/*}" other/link && ln -sf "../other/link/${target##*/}" assets/$name.txt ;;
+        *outside) ln -sf "$work/other/file" "$target" ;;
+        *folder) mv out/cooked out/history other && ln -s ../other/cooked ../other/history out ;;
+      esac
+      edit dragon
+      edit $name
+      expect_sources_kept
+    done
+  done
+done
+
+for place in out out/cooked out/history out/.asset_build_drafts; do
+  start_as_twins "the assets are kept in $place"
+  echo hero.txt >> assets/manifest.txt
+  echo 'Cooked, this has the name of a source.' > assets/hero.txt.txt
+  sort -o assets/manifest.txt assets/manifest.txt
+  mkdir -p $place
+  mv assets/* $place
+  rmdir assets
+  ln -s $place assets
+  expect_sources_kept
+  if [ $place = out ]; then expect_all_skipped; fi
+done
