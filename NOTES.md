@@ -49,3 +49,4 @@ The ticket on changing the limits says that each may go down. In two cases that 
 - The demo says so and waits while another build is using its output folder, or a killed one's steps are still running. Builds into different folders don't wait for each other.
 - As it starts, the demo replaces each of its own files that's a hard or symbolic link with a copy, so a link alone makes no step run. A link to anything but a readable file is removed, even in place of the folder cooked or history.
 - A step of the demo that fails or is killed leaves its last output as it was.
+- A source may itself be a symbolic link to one of the demo's files, which then holds its only contents. If a build would change those, the demo says so and exits with 1. It looks for such links as it starts.

@@ -15,6 +15,7 @@
 #include <fstream>
 #include <iostream>
 #include <map>
+#include <set>
 #include <sstream>
 #include <tuple>
 
@@ -36,6 +37,12 @@ static Fingerprint fingerprint(const std::string &bytes) {
 
 static StepId id_of(const std::string &name) { return fingerprint(name).low; }
 
+static std::optional<std::string> contents_of(const fs::path &path) {
+  std::ifstream file(path, std::ios::binary);
+  if (!file) return std::nullopt;
+  return std::string(std::istreambuf_iterator<char>(file), {});
+}
+
 // A file that can tell whether it's still as it was when it was examined.
 class File {
  public:
@@ -45,9 +52,8 @@ class File {
 
   std::optional<Fingerprint> examine() {
     examined_ = stamp();  // First, so that a change during the read shows later.
-    std::ifstream file(path, std::ios::binary);
-    if (!file) return std::nullopt;
-    return fingerprint(std::string(std::istreambuf_iterator<char>(file), {}));
+    if (auto contents = contents_of(path)) return fingerprint(*contents);
+    return std::nullopt;
   }
 
   bool is_untouched() const { return stamp() == examined_; }
@@ -92,18 +98,44 @@ struct History {
   }
 };
 
+// The names that the system follows to reach the sources. Replacing one would change a source.
+class SourceRoutes {
+ public:
+  explicit SourceRoutes(const fs::path &assets) {
+    const fs::path folder = follow({}, assets);
+    std::error_code ignored;  // The scan fails if there's no such folder.
+    for (const auto &entry : fs::directory_iterator(folder, ignored)) {
+      if (entry.path().extension() == ".txt") follow(folder, entry.path().filename());
+    }
+  }
+
+  bool has(const fs::path &name) const { return names_.count(name) > 0; }
+
+ private:
+  // Returns where the route ends.
+  fs::path follow(fs::path from, const fs::path &route) {
+    for (const fs::path &part : route) {
+      const fs::path name = from / part;
+      std::error_code ignored;  // A step fails if its source can't be reached.
+      const bool is_link = fs::is_symlink(name, ignored);
+      if (names_.insert(name).second && is_link) follow(from, fs::read_symlink(name));
+      from = is_link ? fs::weakly_canonical(name, ignored) : name.lexically_normal();
+    }
+    return from;
+  }
+
+  std::set<fs::path> names_;
+};
+
 // The folder that a build writes to, which it has to itself.
 class OutputFolder {
  public:
-  explicit OutputFolder(const fs::path &where) {
-    fs::create_directories(where);
-    root_ = fs::canonical(where);
-    lock();
-    fs::remove_all(root_ / drafts);
+  OutputFolder(const fs::path &where, const fs::path &assets) : root_(lock(where)), sources_(assets) {
+    remove(drafts);
     fs::create_directory(root_ / drafts);
     for (const char *name : {"names", "game.pack"}) unshare(name);
     for (const fs::path folder : {"cooked", "history"}) {
-      if (fs::is_symlink(root_ / folder)) fs::remove(root_ / folder);
+      if (fs::is_symlink(root_ / folder)) remove(folder);
       fs::create_directory(root_ / folder);
       fs::create_directory(draft(folder));
       for (const auto &entry : list(root_ / folder)) unshare(folder / entry.path().filename());
@@ -121,7 +153,11 @@ class OutputFolder {
   fs::path draft(const fs::path &name) const { return root_ / drafts / name; }
 
   // Puts the draft in the file's place. The old file is never written, so nor is any that it's linked to.
-  void publish(const fs::path &name) const { fs::rename(draft(name), root_ / name); }
+  void publish(const fs::path &name) const {
+    if (sources_.has(root_ / name) && contents_of(draft(name)) == contents_of(root_ / name)) return remove(draft(name));
+    refuse_if_source(name);
+    fs::rename(draft(name), root_ / name);
+  }
 
  private:
   static constexpr const char *drafts = ".asset_build_drafts";
@@ -130,15 +166,26 @@ class OutputFolder {
 
   // Waits until no other build is using the folder, and keeps the others out until this one and all its
   // steps have ended. The lock is on the folder itself, since a lock file could be deleted or linked.
-  void lock() const {
+  // Returns the folder's real path.
+  static fs::path lock(const fs::path &folder) {
+    fs::create_directories(folder);
     // The steps inherit this handle, since they outlive us if we're killed. A shell may reuse 0 to 9.
-    const int handle = fcntl(open(root_.c_str(), O_RDONLY | O_CLOEXEC), F_DUPFD, 10);
-    if (flock(handle, LOCK_EX | LOCK_NB) == 0) return;
-    if (errno == EWOULDBLOCK) {
-      std::cerr << "waiting for another build in " << root_.string() << '\n';
-      if (flock(handle, LOCK_EX) == 0) return;
+    const int handle = fcntl(open(folder.c_str(), O_RDONLY | O_CLOEXEC), F_DUPFD, 10);
+    if (flock(handle, LOCK_EX | LOCK_NB) != 0) {
+      if (errno == EWOULDBLOCK) std::cerr << "waiting for another build in " << folder.string() << '\n';
+      if (flock(handle, LOCK_EX) != 0) throw std::runtime_error("can't lock " + folder.string());
     }
-    throw std::runtime_error("can't lock " + root_.string());
+    return fs::canonical(folder);
+  }
+
+  void refuse_if_source(const fs::path &name) const {
+    const fs::path file = root_ / name;
+    if (sources_.has(file)) throw std::runtime_error("can't replace " + file.string() + ", since a source leads to it");
+  }
+
+  void remove(const fs::path &name) const {
+    refuse_if_source(name);
+    fs::remove_all(root_ / name);
   }
 
   // Replaces a link with a copy, or removes it if there's no file to copy. This comes before anything is
@@ -149,11 +196,12 @@ class OutputFolder {
     std::error_code error;
     fs::copy_file(file, draft(name), error);
     if (!error) return publish(name);
-    fs::remove(draft(name));
-    fs::remove(file);
+    remove(draft(name));
+    remove(name);
   }
 
   fs::path root_;
+  SourceRoutes sources_;
 };
 
 struct Job {
@@ -167,7 +215,7 @@ struct Job {
 
 class Build {
  public:
-  Build(fs::path assets, fs::path out) : assets_(fs::absolute(assets)), out_(out) {
+  Build(fs::path assets, fs::path out) : assets_(fs::absolute(assets)), out_(out, assets_) {
     add({"scan", R"(sed '/^#/d; /^$/d' "$1" > "$2" && sort -u -o "$2" "$2")", assets_ / "manifest.txt",
          "names", {1, 10 * mib}}, {});
     add({"pack", R"(while IFS= read -r name; do cat "$3/cooked/$name" || exit; done < "$3/names" > "$2")", {},
