@@ -137,3 +137,14 @@ for signal in TERM KILL; do
   expect_recovery
   [ "$(wc -c < out/game.pack)" -eq 1460 ] || fail "the pack isn't 1,460 bytes"
 done
+
+# Before there was a lock, two builds could leave these empty files, with receipts that match them.
+start_afresh 'a folder that an older demo spoiled'
+mkdir -p out/history
+touch out/names out/game.pack
+empty='7809847782465536322 7113472399480571277'
+scan=13260543030151940824 pack=13260543016311939544
+echo "1 8304077022547987801 16663621506045256499 $empty 0" > out/history/$scan
+echo "1 12081409526157442404 17588230480084640719 $empty 1 $scan $empty" > out/history/$pack
+"$program" assets clean > log
+expect_recovery
