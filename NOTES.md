@@ -50,3 +50,4 @@ The ticket on changing the limits says that each may go down. In two cases that 
 - As it starts, the demo replaces each of its own files that's a hard or symbolic link with a copy, so a link alone makes no step run. A link to anything but a readable file is removed, even in place of the folder cooked or history.
 - A step of the demo that fails or is killed leaves its last output as it was.
 - A source may itself be a symbolic link to one of the demo's files, which then holds its only contents. If a build would change those, the demo says so and exits with 1. It looks for such links as it starts.
+- The demo's version is one of each step's sources. So in a folder from before it had a lock, every step runs once more.

@@ -27,6 +27,9 @@ namespace fs = std::filesystem;
 
 constexpr std::uint64_t mib = 1 << 20;
 
+// Part of every step's sources. Raise it when the receipts of earlier versions can't be trusted.
+constexpr int tool_version = 2;
+
 // 128-bit FNV-1a. A real build would use something faster and stronger, such as XXH128 or BLAKE3.
 static Fingerprint fingerprint(const std::string &bytes) {
   using Wide = unsigned __int128;
@@ -247,7 +250,7 @@ class Build {
     step.resources = job.resources;
     step.duration_ms = 100;  // A guess, until it has run once.
     std::ostringstream sources;
-    sources << job.script << '\n';
+    sources << tool_version << '\n' << job.script << '\n';
     if (auto source = job.source.examine()) sources << *source;
     step.sources = fingerprint(sources.str());
     job.output = out_.root() / job.writes;
