@@ -9,3 +9,6 @@ compile cpp/tests/interface.cpp interface -fsanitize=address,undefined -fno-sani
 
 compile cpp/tests/scale.cpp scale -O2
 "$work/scale" 100000
+
+compile cpp/tests/rebuild.cpp rebuild -O2
+"$work/rebuild"
