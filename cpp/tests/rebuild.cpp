@@ -1,6 +1,8 @@
 // Checks that a step's receipt never makes a build much slower, however long the step waits.
+#include <algorithm>
 #include <ctime>
 #include <deque>
+#include <random>
 
 #include "dispatcher.hpp"
 #include "expect.hpp"
@@ -91,4 +93,72 @@ static void a_pack_gains_each_step_as_a_need() {
   expect_quick("the last changed", first, Action::launch, [&] { return build_with(first.receipt, count - 1); });
 }
 
-int main() { a_pack_gains_each_step_as_a_need(); }
+// Each way to make the dispatcher look at a waiting pack again, as each step is done.
+enum Nudge { new_need, new_and_repeated_needs, longer_chain, nudge_count };
+
+// How the receipt's inputs differ from those of the first build. The pack is current up to `other_output`.
+enum Edit { same, reversed, shuffled, doubled, other_output, one_fewer, one_more, edit_count };
+
+static Receipt edited(Receipt receipt, Edit edit, std::mt19937_64 &rng) {
+  std::vector<Input> &inputs = receipt.inputs;
+  const std::vector<Input> original = inputs;
+  const StepId victim = inputs[rng() % inputs.size()].step;
+  auto is_victim = [&](const Input &input) { return input.step == victim; };
+  if (edit == reversed) std::reverse(inputs.begin(), inputs.end());
+  if (edit == shuffled) std::shuffle(inputs.begin(), inputs.end(), rng);
+  if (edit == doubled) inputs.insert(inputs.end(), original.begin(), original.end());
+  if (edit == other_output) std::find_if(inputs.begin(), inputs.end(), is_victim)->output.high = 1;
+  if (edit == one_fewer) inputs.erase(std::remove_if(inputs.begin(), inputs.end(), is_victim), inputs.end());
+  if (edit == one_more) inputs.push_back({pack_id - 1, {}});
+  return receipt;
+}
+
+// The pack starts with as many needs again, which are done. It waits for room, or behind other skips.
+static Outcome build_with(const std::optional<Receipt> &receipt, Nudge nudge, bool are_skipped) {
+  const StepId count = 10'000;
+  Dispatcher build({8, 0});
+  Step pack = pack_with(receipt);
+  for (StepId id = count; id < 2 * count; id++) {
+    build.add({new_step(id)});
+    pack.needs.push_back(id);
+  }
+  run(build, 0, std::nullopt, [](StepId) {});
+
+  for (StepId id = 0; id < count; id++) {
+    Step step = new_step(id);
+    step.output_on_disk = {0, id};
+    if (are_skipped) step.last_run = Receipt{{}, {}, {0, id}};
+    build.add({step});
+  }
+  build.add({pack});
+  return run(build, count, std::nullopt, [&](StepId id) {
+    if (nudge != longer_chain || id == count - 1) build.add_need(pack_id, id);
+    if (nudge == new_and_repeated_needs) build.add_need(pack_id, id / 2);
+    if (nudge == longer_chain) {
+      Step later = new_step(2 * count + id);
+      later.needs = {pack_id};
+      later.duration_ms = id;
+      build.add({later});
+    }
+  });
+}
+
+static void any_receipt_is_cheap_however_the_pack_waits() {
+  std::mt19937_64 rng(1);
+  for (bool are_skipped : {false, true}) {
+    for (int nudge = 0; nudge < nudge_count; nudge++) {
+      const Outcome first = build_with(std::nullopt, Nudge(nudge), are_skipped);
+      for (int edit = 0; edit < edit_count; edit++) {
+        const Receipt receipt = edited(first.receipt, Edit(edit), rng);
+        const std::string name = "nudge " + std::to_string(nudge) + ", edit " + std::to_string(edit);
+        expect_quick(name.c_str(), first, edit < other_output ? Action::skip : Action::launch,
+                     [&] { return build_with(receipt, Nudge(nudge), are_skipped); });
+      }
+    }
+  }
+}
+
+int main() {
+  any_receipt_is_cheap_however_the_pack_waits();
+  a_pack_gains_each_step_as_a_need();
+}
