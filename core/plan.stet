@@ -1,6 +1,7 @@
 // The graph of steps, how far each has got, and what the running ones take. This module says what
 // may happen, and leaves the choice of what does happen to the dispatcher.
 
+import ./comparison { Comparison }
 import ./order { is_needs_first, needs_first }
 import ./rules
 import ./step { Fingerprint, Input, LimitsProblem, Problem, Resources, State, Step, StepId }
@@ -25,6 +26,9 @@ pub type Plan {
   pub readonly running_count: Size = 0,
   pub readonly done_count: Size = 0,
   positions: Map<StepId, Position> = Map(),
+  // For the pending steps that may be current, but don't get their inputs as their receipts list
+  // them.
+  comparisons: Map<Position, Comparison> = Map(),
   // No pending step is larger than this, so limits that allow it needn't be tried on each of them.
   size_bound: Resources = Resources { processors: 0, memory: 0 },
   // For each step that has started, how many were done by then. Only proofs use this.
@@ -63,11 +67,37 @@ pub type Plan {
   }
   claim every id, at in @positions { at < @nodes.size and @nodes[at].step.id == id }
   claim every at, node in @nodes { @positions.get(node.step.id) == at }
+  claim every at, _ in @comparisons { at < @nodes.size }
+  claim every at, node in @nodes { is_compared(node, @nodes, @comparisons.get(at)) }
 
 spec fn needs_are_counted(node: Node, nodes: [Node]) -> Bool {
   node.needs_met <= node.needs.size
     and every need in node.needs { need < nodes.size }
     and every i in 0..node.needs_met { rules.is_done(nodes[node.needs[i]].state) }
+}
+
+// If the step may be current, the outputs of the needs that are met have been compared with its
+// receipt.
+spec fn is_compared(node: Node, nodes: [Node], comparison: Comparison?) -> Bool {
+  opaque
+
+  last = node.step.last_run else return true
+  if node.state is not :pending or not node.step.may_be_current() { return true }
+  if comparison is some(kept) {
+    return kept.expected == last.inputs
+      and kept.seen.size == node.needs_met
+      and are_first_inputs(kept.seen, node.needs_met, node.needs, nodes)
+  }
+
+  are_first_inputs(last.inputs, node.needs_met, node.needs, nodes)
+    and (not node.is_ready() or node.needs.size == 0 or node.needs.size == last.inputs.size)
+}
+
+// The first `count` needs supply the first `count` inputs, in order.
+spec fn are_first_inputs(inputs: [Input], count: Int, needs: [Position], nodes: [Node]) -> Bool {
+  count <= inputs.size
+    and count <= needs.size
+    and every i in 0..count { rules.supplies(nodes, needs[i], inputs[i]) }
 }
 
 pub fn Plan.new(limits: Resources) -> Plan { Plan { limits, free: limits } }
@@ -342,7 +372,46 @@ pub fn Plan.catch_up(edit self, at: Position) {
 
   var met = @nodes[at].needs_met
   while @nodes[at].needs.get(met) is some(need) and @nodes[need].state.is_done() { met += 1 }
+  if met > @nodes[at].needs_met { compare(edit @comparisons, @nodes, at, met) }
   @nodes[at].needs_met = met
+}
+
+// Compares a step's receipt with the outputs of its needs that have just been met, up to `met`.
+fn compare(edit comparisons: Map<Position, Comparison>, nodes: [Node], at: Position, met: Size) {
+  proved require at < nodes.size and nodes[at].needs_met < met
+  proved require needs_are_counted(Node { ..nodes[at], needs_met: met }, nodes)
+  proved require is_compared(nodes[at], nodes, comparisons.get(at))
+  claim is_compared(Node { ..nodes[at], needs_met: met }, nodes, comparisons.get(at))
+  claim every other: Position {
+    other == at or identical(comparisons.get(other), (old comparisons).get(other))
+  }
+
+  node = nodes[at]
+  last = node.step.last_run else return
+  if node.state is not :pending or not node.step.may_be_current() { return }
+  is_new = not comparisons.has(at)
+  if is_new and keeps_to_the_list(node, nodes, met, last.inputs) { return }
+
+  edit comparison = comparisons.get_or_insert_by(at, () => Comparison.new(last.inputs))
+  first = if is_new { 0 } else { node.needs_met }
+  for i in first..met {
+    invariant comparison.expected == last.inputs and comparison.seen.size == i
+    invariant are_first_inputs(comparison.seen, i, node.needs, nodes)
+
+    comparison.see(nodes[node.needs[i]].as_input())
+  }
+}
+
+// Most steps get their inputs just as their receipts list them, which is much cheaper to see.
+fn keeps_to_the_list(node: Node, nodes: [Node], met: Size, listed: [Input]) -> Bool {
+  proved require needs_are_counted(Node { ..node, needs_met: met }, nodes)
+
+  if met > listed.size or (met == node.needs.size and met < listed.size) { return false }
+  for i in node.needs_met..met {
+    if nodes[node.needs[i]].as_input() != listed[i] { return false }
+  }
+
+  true
 }
 
 // Whether the step was free to start when `catch_up` was last called for it.
@@ -352,26 +421,35 @@ pub fn Node.is_ready(self) -> Bool { @state is :pending and @needs_met == @needs
 pub fn Plan.inputs(self, at: Position) -> List<Input> {
   proved require at < @nodes.size
     and every need in @nodes[at].needs { rules.is_done(@nodes[need].state) }
+  claim result.size == @nodes[at].needs.size
+  claim every i, need in @nodes[at].needs { rules.supplies(@nodes, need, result[i]) }
 
-  @nodes[at].needs.map(need => Input {
-    step: @nodes[need].step.id,
-    output: @nodes[need].state.output() else panic("a step's needs are done before it's looked at"),
-  })
+  @nodes[at].needs.map(need => @nodes[need].as_input())
+}
+
+fn Node.as_input(self) -> Input {
+  proved require rules.is_done(@state)
+
+  output = @state.output() else panic("a step's needs are done before it's looked at")
+  Input { step: @step.id, output }
 }
 
 // Returns a ready step's output if running it again would change nothing.
 pub fn Plan.current_output(self, at: Position) -> Fingerprint? {
-  proved require at < @nodes.size and rules.is_ready(@nodes[at], @nodes)
+  proved require at < @nodes.size and @nodes[at].is_ready()
   claim (result is not none) == rules.is_unchanged(@nodes[at], @nodes)
   claim if result is some(output) { @nodes[at].step.output_on_disk == output }
 
   step = @nodes[at].step
   last = try step.last_run
-  if step.sources != last.sources or step.output_on_disk != last.output { return none }
+  if not step.may_be_current() { return none }
+  is_match = if @comparisons.get(at) is some(comparison) {
+    comparison.is_match()
+  } else {
+    last.inputs.size == @nodes[at].needs.size
+  }
 
-  // The order of the needs can differ from build to build, and doesn't matter.
-  inputs = @inputs(at)
-  if inputs == last.inputs or Set.of(inputs) == Set.of(last.inputs) { last.output } else { none }
+  if is_match { last.output } else { none }
 }
 
 pub fn Plan.skip(edit self, at: Position, output: Fingerprint) {
@@ -380,6 +458,7 @@ pub fn Plan.skip(edit self, at: Position, output: Fingerprint) {
   @turns = proof_only(@turns.with_item_at(at, @done_count))
   @done_count += 1
   @nodes[at].state = :skipped(output)
+  @comparisons.swap_remove(at)
 }
 
 pub fn Plan.start(edit self, at: Position) {
@@ -391,6 +470,7 @@ pub fn Plan.start(edit self, at: Position) {
   @running_count += 1
   @turns = proof_only(@turns.with_item_at(at, @done_count))
   @nodes[at].state = :running
+  @comparisons.swap_remove(at)
 }
 
 pub fn Plan.find_running(self, id: StepId) -> Position fails Problem {
@@ -402,6 +482,7 @@ pub fn Plan.find_running(self, id: StepId) -> Position fails Problem {
 // Ends a running step, and gives back what it took.
 pub fn Plan.finish(edit self, at: Position, outcome: State) {
   proved require @nodes[at].state is :running, outcome is :succeeded(_) | :failed
+  claim @nodes == (old @nodes).with_item_at(at, Node { ..(old @nodes)[at], state: outcome })
 
   taken = @nodes[at].step.resources
   @free.processors += taken.processors
@@ -448,5 +529,6 @@ fn Plan.give_up(edit self, at: Position) -> Bool {
 
   if @nodes[at].state is not :pending { return false }
   @nodes[at].state = :blocked
+  @comparisons.swap_remove(at)
   true
 }

@@ -56,6 +56,11 @@ pub data Step {
   may_hold_room: Bool = false,
 }
 
+// Whether its sources and its output match its receipt, which leaves just its inputs to compare.
+pub fn Step.may_be_current(self) -> Bool {
+  @last_run is some(last) and @sources == last.sources and @output_on_disk == last.output
+}
+
 // The marked step that room is being held for, and when enough of it is expected to be free. That
 // time may have passed.
 pub data Holder { step: StepId, due_ms: Int }
