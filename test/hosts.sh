@@ -7,6 +7,10 @@ set -e
 compile cpp/tests/interface.cpp interface -fsanitize=address,undefined -fno-sanitize-recover=all
 "$work/interface"
 
+sed -n '/^bool try_limits/,/^}/p' README.md > "$work/readme.hpp"
+compile cpp/tests/limits.cpp limits -O2
+"$work/limits"
+
 compile cpp/tests/scale.cpp scale -O2
 "$work/scale" 100000
 
