@@ -4,6 +4,7 @@
 import ./comparison { Comparison }
 import ./order { is_needs_first, needs_first }
 import ./rules
+import ./sizes { Sizes, no_size }
 import ./step { Fingerprint, Input, LimitsProblem, Problem, Resources, State, Step, StepId }
 
 // Inside the library a step goes by its position, which counts up in the order of adding.
@@ -29,8 +30,7 @@ pub type Plan {
   // For the pending steps that may be current, but don't get their inputs as their receipts list
   // them.
   comparisons: Map<Position, Comparison> = Map(),
-  // No pending step is larger than this, so limits that allow it needn't be tried on each of them.
-  size_bound: Resources = Resources { processors: 0, memory: 0 },
+  pending_sizes: Sizes = Sizes.new(),
   // For each step that has started, how many were done by then. Only proofs use this.
   pub readonly turns: ProofOnly<List<Size>> = proof_only([]),
 }
@@ -40,7 +40,9 @@ pub type Plan {
   claim rules.memory_in_use(@nodes) + @free.memory == @limits.memory
   // Every step that may yet be launched would fit if it ran alone.
   claim rules.pending_are_within(@nodes, @limits)
-  claim rules.pending_are_within(@nodes, @size_bound) and rules.is_within(@size_bound, @limits)
+  claim @pending_sizes.of.size == @nodes.size and every at, node in @nodes {
+    @pending_sizes.of[at] == if node.state is :pending { node.step.resources } else { no_size }
+  }
   // **Order.** A step that has started has had all its needs met.
   claim every node in @nodes { needs_are_counted(node, @nodes) }
   claim every node in @nodes {
@@ -105,24 +107,23 @@ pub fn Plan.new(limits: Resources) -> Plan { Plan { limits, free: limits } }
 // Changes the limits, unless they'd leave a pending step no way to run, or be exceeded already.
 pub fn Plan.set_limits(edit self, limits: Resources) fails LimitsProblem {
   // The pending steps come first, so that a caller doesn't let the running ones end for nothing.
-  size_bound = if @size_bound.fits_in(limits) { @size_bound } else { @largest_pending(limits) }
+  if not @largest_pending().fits_in(limits) {
+    at = @pending_sizes.of.find_where(size => not size.fits_in(limits))
+      else panic("the largest size is some step's")
+    fail :below_pending(@nodes[at].step.id)
+  }
+
   taken = @limits.less(@free)
   if not taken.fits_in(limits) { fail :below_running }
   @limits = limits
   @free = limits.less(taken)
-  @size_bound = size_bound
 }
 
-// The least room that each pending step fits in. It fails at the first that's over the limits.
-fn Plan.largest_pending(self, limits: Resources) -> Resources fails LimitsProblem {
-  var largest = Resources { processors: 0, memory: 0 }
-  for node in @nodes {
-    if node.state is not :pending { continue }
-    if not node.step.resources.fits_in(limits) { fail :below_pending(node.step.id) }
-    largest = largest.raised_to(node.step.resources)
-  }
+// The least room that each pending step fits in.
+pub fn Plan.largest_pending(self) -> Resources {
+  claim rules.are_lowest_limits(result, no_size, @nodes)
 
-  largest
+  @pending_sizes.largest()
 }
 
 pub spec fn Plan.position_of(self, id: StepId) -> Position? { @positions.get(id) }
@@ -245,7 +246,7 @@ fn Plan.append(edit self, take nodes: List<Node>) {
 
     link(edit @dependents, first + offset, node.needs)
     @positions[node.step.id] = first + offset
-    @size_bound = @size_bound.raised_to(node.step.resources)
+    @pending_sizes.push(node.step.resources)
   }
 
   @nodes.append(nodes)
@@ -459,6 +460,7 @@ pub fn Plan.skip(edit self, at: Position, output: Fingerprint) {
   @done_count += 1
   @nodes[at].state = :skipped(output)
   @comparisons.swap_remove(at)
+  @pending_sizes.set(at, no_size)
 }
 
 pub fn Plan.start(edit self, at: Position) {
@@ -471,6 +473,7 @@ pub fn Plan.start(edit self, at: Position) {
   @turns = proof_only(@turns.with_item_at(at, @done_count))
   @nodes[at].state = :running
   @comparisons.swap_remove(at)
+  @pending_sizes.set(at, no_size)
 }
 
 pub fn Plan.find_running(self, id: StepId) -> Position fails Problem {
@@ -525,10 +528,22 @@ pub spec fn is_blocking(nodes: [Node], listed: [Position]) -> Bool {
 
 // Blocks a step if it's pending, and returns whether it was.
 fn Plan.give_up(edit self, at: Position) -> Bool {
+  spec was = (old @nodes)[at]
+
   proved require at < @nodes.size
+  claim result == (was.state is :pending)
+  claim @nodes
+    == if result {
+      (old @nodes).with_item_at(at, Node { ..was, state: :blocked })
+    } else {
+      old @nodes
+    }
+
+  claim @limits == old @limits and @dependents == old @dependents
 
   if @nodes[at].state is not :pending { return false }
   @nodes[at].state = :blocked
   @comparisons.swap_remove(at)
+  @pending_sizes.set(at, no_size)
   true
 }

@@ -64,6 +64,18 @@ pub spec fn pending_are_within(nodes: [Node], limits: Resources) -> Bool {
   }
 }
 
+// Each limit is the larger of what's wanted and the most that any one pending step takes of it.
+pub spec fn are_lowest_limits(limits: Resources, wanted: Resources, nodes: [Node]) -> Bool {
+  is_within(wanted, limits)
+    and pending_are_within(nodes, limits)
+    and (limits.processors == wanted.processors or any node in nodes {
+      node.state is :pending and node.step.resources.processors == limits.processors
+    })
+    and (limits.memory == wanted.memory or any node in nodes {
+      node.state is :pending and node.step.resources.memory == limits.memory
+    })
+}
+
 pub spec fn running_are_within(nodes: [Node], limits: Resources) -> Bool {
   processors_in_use(nodes) <= limits.processors and memory_in_use(nodes) <= limits.memory
 }
