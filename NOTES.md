@@ -1,9 +1,7 @@
 # Notes
 
 ## Open questions about the spec
-The ticket on changing the limits says that each may go down. In two cases that would break a rule below that the ticket doesn't name, so the rule is kept and the call is refused.
-1. **May the limits go below what the running steps take?** They carry on, so they'd exceed the limits, against rule 2 and SPEC.md. This will be the usual case when an artist comes back to a busy machine. For now the caller stops asking for decisions, and tries again after each report. To accept the call at once, rule 2 would have to become "no launch takes the running steps over the limits".
-2. **May the limits go below a pending step's size?** It could never launch, so once the rest had ended, `next` would have no true answer: built breaks rule 5, wait breaks rule 6, and failed breaks rule 9. For now, one large step keeps the limits at its size or more until it has ended. To accept the call, `next` would need a new answer, such as "raise the limits".
+None.
 
 ## Rules that must always hold
 1. A step starts only after everything it needs has succeeded or been found current.
@@ -37,6 +35,7 @@ The ticket on changing the limits says that each may go down. In two cases that 
 - The limits may be set at any point, even before the first step or after the build is over. Later decisions go by them, including the holder, its due time and the spare room. They aren't an input, and change no step's rank or expected end.
 - New limits are refused if a pending step is larger than they are, even one that's marked, isn't ready or might be skipped. The refusal names the first such step that was added. A step that's done, failed or blocked doesn't count.
 - Otherwise they're refused if the running steps together take more. Either refusal keeps both of the old limits.
+- The *nearest limits* to those that are wanted are, for each separately, the larger of what's wanted and the most that any one pending step takes of it. Running steps don't raise them, and are waited for. Asking for them changes nothing.
 - The order stays exact through any run of failures and discoveries, even where that's slow.
 - A mark is given when a step is added. It isn't an input, so it never makes a step run again. An unmarked step holds nothing, and may be overtaken.
 - The time may be told at any point, in milliseconds from 0 to 2^62. One that's outside that, or earlier than the last, is refused.

@@ -88,30 +88,31 @@ If the highest-ranking marked step that's ready doesn't fit, it's the *holder*. 
 Call `build.set_limits({processors, memory})` at any point, as often as you like. Later decisions go by the new limits, and so do the steps that you add. The call starts and ends nothing, so call `next` afterward, even if it last said to wait.
 
 Raising the limits always works. Lowering either one throws `RefusedLimits`, and keeps both old limits, in two cases:
+- **`below_pending`:** the pending step `refused.step` is larger than that, so the build could never finish. To avoid this, set `build.nearest_limits(wanted)`. Each of those limits is the larger of what you want and the most that any one pending step takes of it. Keep trying, since they go lower once the large steps are out of the way.
 - **`below_running`:** the running steps take more than that, which is usual in a busy build. Stop calling `next`, since it would fill the room again, and try again after each report.
-- **`below_pending`:** the pending step `refused.step` is larger than that, so the build could never finish. Ask for at least its size, or carry on and try again later.
 
 ```cpp
-// Returns false while some running steps have to end first.
+// Goes as low as the pending steps allow. Returns false while some running steps have to end first.
 bool try_limits(Dispatcher &build, Resources wanted) {
   try {
-    build.set_limits(wanted);
-  } catch (const RefusedLimits &refused) {
-    if (refused.kind == RefusedLimits::below_running) return false;
-    std::cout << "keeping the old limits for step " << refused.step << '\n';
+    build.set_limits(build.nearest_limits(wanted));
+  } catch (const RefusedLimits &) {
+    return false;  // It can only be below_running.
   }
   return true;
 }
 
 std::optional<Resources> wanted;
 
-// Once a second, or when the editor opens or closes:
+// Once a second, even if the editor hasn't opened or closed since:
 wanted = editor_is_open ? Resources{4, 6000} : Resources{8, 8000};
 
 // In the loop, in place of `build.next()`:
 if (wanted && try_limits(build, *wanted)) wanted.reset();
 Action action = wanted ? Action{Action::wait} : build.next();
 ```
+
+A step that's discovered later is refused if it's larger than the lowered limits. To add it anyway, first set limits that it fits in.
 
 ## What's proved
 These hold for every graph and every sequence of calls.

@@ -181,7 +181,8 @@ export fn Dispatcher.tell_time(edit self, now_ms: Int) fails TimeProblem {
 // the build. It launches nothing, so call `next` afterward, even if that last said to wait.
 //
 // It's refused if a pending step could never run within them, or if the running steps take more.
-// To get below what those take, stop calling `next`, and try again after each report.
+// `nearest_limits` avoids the first. To get below what the running steps take, stop calling `next`,
+// and try again after each report.
 export fn Dispatcher.set_limits(edit self, limits: Resources) fails LimitsProblem {
   claim terminates
   claim never panics
@@ -200,6 +201,23 @@ export fn Dispatcher.set_limits(edit self, limits: Resources) fails LimitsProble
   claim if limits == old @plan.limits { identical(self, old self) }
 
   @plan.set_limits(limits)
+}
+
+// Returns the limits to set in order to get as near to `wanted` as the pending steps allow. Each is
+// the larger of what's wanted and the most that any one pending step takes of it. Ask again later,
+// since they go lower once those steps have started.
+export fn Dispatcher.nearest_limits(self, wanted: Resources) -> Resources {
+  claim terminates
+  claim never panics
+  claim rules.are_lowest_limits(result, wanted, @plan.nodes)
+
+  // No pending step makes `set_limits` refuse them, and one does if either is kept any lower.
+  claim every limits: Resources {
+    rules.is_within(result, limits)
+      == (rules.is_within(wanted, limits) and rules.pending_are_within(@plan.nodes, limits))
+  }
+
+  wanted.raised_to(@plan.largest_pending())
 }
 
 // Makes one decision. Call it again until it says to wait, or that the build is over.

@@ -575,3 +575,21 @@ test "the limits can go to the largest and back while a step runs" {
   build.limit_to(4, 100)
   expect build.next() == :wait(none)
 }
+
+test "the nearest limits fall as the large steps start, are skipped or are blocked" {
+  nothing = Resources { processors: 0, memory: 0 }
+  var build = build_of([job(a).taking(4, 10).built_before(), job(b).taking(3, 20)])
+  build.add([job(c, [b]).taking(1, 90), job(d).taking(2, 5)])
+  expect build.nearest_limits(nothing) == Resources { processors: 4, memory: 90 }
+  expect build.next() == :skip(a)
+  expect build.nearest_limits(nothing) == Resources { processors: 3, memory: 90 }
+  expect build.next() == :launch(b)
+  expect build.nearest_limits(nothing) == Resources { processors: 2, memory: 90 }
+  expect build.set_limits(build.nearest_limits(nothing)) fails :below_running
+  build.report_failure(b)
+  expect build.nearest_limits(nothing) == Resources { processors: 2, memory: 5 }
+
+  // A limit that's wanted higher goes up, even as the other is kept from going down.
+  expect build.nearest_limits(Resources { processors: 1, memory: 500 })
+    == Resources { processors: 2, memory: 500 }
+}

@@ -133,6 +133,8 @@ class Dispatcher {
                         "a pending step needs more than the new limits allow: " + std::to_string(id), id);
   }
 
+  Resources nearest_limits(Resources wanted) const { return dispatcher_Dispatcher_nearest_limits(&handle_, &wanted); }
+
   Action next() {
     dispatcher_Action action = dispatcher_Dispatcher_next(&handle_);
     switch (action.kind) {

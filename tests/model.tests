@@ -171,6 +171,14 @@ fn Model.limits_fault(self) -> LimitsProblem? {
   if free.processors < 0 or free.memory < 0 { :below_running } else { none }
 }
 
+fn Model.nearest_limits(self, wanted: Resources) -> Resources {
+  sizes = @in_state(:pending).map(step => step.resources)
+  Resources {
+    processors: max(wanted.processors, sizes.map(size => size.processors).max() else 0),
+    memory: max(wanted.memory, sizes.map(size => size.memory).max() else 0),
+  }
+}
+
 // One random build, on both.
 type Trial {
   rng: random.Rng,
@@ -410,6 +418,7 @@ fn Trial.set_limits(edit self) {
     memory: @some_limit(room => room.memory, u64.max_value()),
   }
 
+  expect @build.nearest_limits(limits) == @model.nearest_limits(limits)
   changed = Model { ..@model, limits }
   if changed.limits_fault() is some(fault) {
     expect @build.set_limits(limits) fails problem and problem == fault
