@@ -15,6 +15,8 @@ out/asset_build examples/assets out/game   # Skips them all.
 
 Now edit a comment in examples/assets/hero.txt, and run it again. The hero is cooked again and comes out the same, so the pack is skipped.
 
+The demo may be killed, or run twice at once. A build waits while another is using its output folder, or a killed one's steps are still running. It never writes through a link, and replaces any of its files that's a link with a copy. It stops with a message if it would have to change a file that an asset is a symbolic link to.
+
 ## Use it
 Include [cpp/dispatcher.hpp](cpp/dispatcher.hpp), and link as above. This build only pretends to run its steps. [examples/asset_build.cpp](examples/asset_build.cpp) has real processes, discovery and saved receipts.
 
@@ -56,11 +58,11 @@ int main() {
 
 - **Ids** are any 64-bit numbers that stay the same from build to build, such as hashes of paths.
 - **To have steps skipped,** give each its `sources` (a fingerprint of its command, tool and source files), its `output_on_disk`, and as `last_run`, the receipt that `report_success` returned last time. It's skipped if its sources, its output and its needs' outputs all match that receipt. The order of its needs isn't compared, so if that affects its output, put it in `sources`.
-- **Don't save a receipt** if one of the step's sources or its needs' outputs was written between your fingerprinting it and the step's end. The step may have read something else, and a later build could skip it wrongly. The demo checks each file's change time. Let nothing else write a step's own output until you've reported it.
+- **Don't save a receipt** if one of the step's sources or its needs' outputs was written between your fingerprinting it and the step's end. The step may have read something else, and a later build could skip it wrongly. The demo checks each file's change time. Let nothing else write a step's own output until you've reported it, not even another build or a killed one's steps.
 - **To add discovered work,** call `add`, and `add_need` for each existing step that has to wait for it. Do that before the next call of `next`, and also when the step that finds the work was skipped.
 - **A failure** blocks the steps that need it, and the rest go on.
 - **A mistake,** such as a cycle, an unknown id or a step that's larger than the limits, throws `Refused`. Running out of memory aborts the process.
-- Only one thread at a time may use a Dispatcher. Leave each call 128 KiB of stack. That's the 76 KiB that the generated header asks for, and room for `next` to recurse.
+- Only one thread at a time may use a Dispatcher. Leave each call 128 KiB of stack. That's the 80 KiB that the generated header asks for, and room for `next` to recurse.
 
 ## Hold room for a large step
 Processors come free one at a time, so small steps can keep overtaking a large one. To stop that, mark the step when you add it, and tell the time before each call of `next`.
@@ -125,6 +127,7 @@ These hold for every graph and every sequence of calls.
 **Limits**
 - The running steps' declared processors and memory never add up to more than the limits that were last accepted. A step is only added if it's within those.
 - New limits are accepted exactly when each pending step would fit in them alone, and the running steps fit in them together. So lowering them may be refused until the build is over.
+- `nearest_limits` gives, for each limit, the larger of what's wanted and the most that any one pending step takes. So only the running steps can get those limits refused.
 - Setting the limits changes no step's state, rank or expected end. Setting them to what they already are changes nothing. Only `set_limits` changes them.
 
 **Skipping**
@@ -160,14 +163,18 @@ Each of these would abort the process:
 - That a mark gets a large step started sooner, and that telling the time leaves fewer processors idle, in one simulated build.
 - That a rebuild leaves the same files as a clean build, after random edits, deletions and failures.
 - That the time doesn't grow quadratically, for the shapes of build below.
-- The C++ class and the demo, including files that change while the demo runs, and that older callers still compile.
+- That a waiting step's receipt doesn't make a build much slower, and that `try_limits` stays cheap.
+- The C++ class, the `try_limits` above, and that older callers still compile.
+- The demo, including files that change while it runs, files that are linked, and builds that overlap or are killed.
 
 ## Speed
-A decision normally takes a few microseconds. [cpp/tests/scale.cpp](cpp/tests/scale.cpp) runs fourteen awkward shapes of build, and fails if one takes over 20 times as long as the same number of steps do in small builds. On one core, each took under 2 seconds with 100,000 steps, and 2 to 34 seconds with a million, in at most 1.7 GB with the caller's own data.
+A decision normally takes a few microseconds. [cpp/tests/scale.cpp](cpp/tests/scale.cpp) runs fourteen awkward shapes of build, and fails if one takes over 20 times as long as the same number of steps do in small builds. On one core, each took under 2 seconds with 100,000 steps, and 2 to 34 seconds with a million, in at most 1.8 GB with the caller's own data.
 
 Four of those shapes mark one step in a hundred, on 64 processors, and take 1 to 2 seconds with 100,000 steps. From the first marked step on, the ready steps are also indexed by size, which makes queueing one two or three times as slow. A build with no marks doesn't keep that index.
 
-Another changes its limits once a simulated second, and takes under a second with 100,000 steps. `set_limits` normally looks at no step. It may read them all if it goes below a step that's pending, or for the first time below one that no longer is. That takes about a millisecond for 100,000 steps, so if you keep getting `below_pending`, try once a second and not before every decision.
+Another changes its limits once a simulated second, and takes under a second with 100,000 steps. `nearest_limits` and `set_limits` look at no step, so `try_limits` is cheap enough to call before every decision. Only a `below_pending` refusal may read them all, to name the first.
+
+Each input is compared with a step's receipt as it arrives, and not at each decision. A rebuild in which a waiting pack gains 100,000 needs, one at a time, takes about twice as long as the first build.
 
 Other shapes are much slower. A discovery or a failure costs time for each step whose chain or depth it changes, and for that step's neighbors. So a long run of them that each change many steps takes up to quadratic time. A decision also looks at each different number of processors that the ready steps ask for. Once a step has been marked, a launch, a report or a decision with a holder may look at every running step, which only matters if tens of thousands run at once.
 

@@ -1,4 +1,5 @@
 # Reviews
+Each describes the commit that it names. Of their bugs, these are still in the demo: 3 and 4 of the first review, and 3 to 6 of the second.
 
 ## 2027-01-06, at dacf796
 I found no wrong answer from the library. The demo has four bugs. In the first three it passes a stale pack off as current, which rule 4 in NOTES.md rules out.

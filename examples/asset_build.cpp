@@ -2,6 +2,8 @@
 //
 // `scan` reads ASSETS/manifest.txt, and so discovers a `cook` step for each asset that it names.
 // `pack` joins what those write. Cooking drops comments, so editing one doesn't run `pack` again.
+//
+// A step writes a draft, which is renamed into place once the step has succeeded.
 #include <fcntl.h>
 #include <spawn.h>
 #include <sys/file.h>
