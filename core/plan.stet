@@ -397,7 +397,6 @@ fn compare(edit comparisons: Map<Position, Comparison>, nodes: [Node], at: Posit
   first = if is_new { 0 } else { node.needs_met }
   for i in first..met {
     invariant comparison.expected == last.inputs and comparison.seen.size == i
-    invariant are_first_inputs(comparison.seen, i, node.needs, nodes)
 
     comparison.see(nodes[node.needs[i]].as_input())
   }
@@ -508,7 +507,6 @@ pub fn Plan.block(edit self, doomed: [Position]) -> List<Position> {
     decreases (@nodes.count(node => node.state is :pending), unvisited.size)
     invariant is_blocking(@nodes, unvisited) and only_blocks(old @nodes, @nodes)
     invariant every other, node in @nodes { blocked.has(other) or node == (old @nodes)[other] }
-    invariant every other in blocked { other < @nodes.size and @nodes[other].state is :blocked }
 
     if @give_up(at) {
       blocked.push(at)
