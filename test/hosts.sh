@@ -8,8 +8,8 @@ compile cpp/tests/interface.cpp interface -fsanitize=address,undefined -fno-sani
 "$work/interface"
 
 sed -n '/^bool try_limits/,/^}/p' README.md > "$work/readme.hpp"
-compile cpp/tests/limits.cpp limits -O2
-"$work/limits"
+compile cpp/tests/limits.cpp try_limits -O2
+"$work/try_limits"
 
 compile cpp/tests/scale.cpp scale -O2
 "$work/scale" 100000
