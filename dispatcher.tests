@@ -72,6 +72,18 @@ test "running steps stay within the memory limit" {
   expect build.launch_all() == [2]
 }
 
+test "a step that takes no processors still waits for memory, and one that takes nothing doesn't" {
+  var build = Dispatcher.new(Resources { processors: 1, memory: 10 })
+  build.add([
+    job(1).taking(1, 10).lasting(30),
+    job(2).taking(0, 1).lasting(20),
+    job(3).taking(0, 0).lasting(10),
+  ])
+  expect build.launch_all() == [1, 3] and build.next() == :wait(none)
+  build.finish(1)
+  expect build.next() == :launch(2)
+}
+
 test "the largest limits don't overflow" {
   most = Resources { processors: u32.max_value(), memory: u64.max_value() }
   var build = Dispatcher.new(most)
@@ -122,6 +134,17 @@ test "steps that are added after a failure are blocked by it too" {
   build.report_failure(1)
   build.add([job(2, [3]), job(3, [1])])
   expect build.state(2) == :blocked and build.state(3) == :blocked
+  expect build.next() == :failed
+}
+
+test "a build that has failed goes on with a new step, and then has failed again" {
+  var build = build_of([job(1)])
+  expect build.next() == :launch(1)
+  build.report_failure(1)
+  expect build.next() == :failed
+  build.add([job(2)])
+  expect build.next() == :launch(2) and build.next() == :wait(none)
+  build.finish(2)
   expect build.next() == :failed
 }
 
@@ -218,6 +241,17 @@ test "the order of a step's needs, and repeats among them, aren't a change" {
   var build = build_of([job(1), job(2), Step { ..job(3, [1, 2]).built_before(), needs: [2, 1, 2] }])
   for id in build.launch_all() { build.finish(id) }
   expect build.next() == :skip(3)
+}
+
+test "a receipt that lists a need twice only matches if both of its outputs do" {
+  outputs: [u64; 2] = each([1, 2], [2, 1], [1, 1])
+  inputs = outputs.map(output => Input { step: 1, output: hash(output) })
+  last_run = Receipt { sources: hash(0), inputs, output: hash(2) }
+  var build = build_of([job(1), Step { ..job(2, [1]), last_run, output_on_disk: hash(2) }])
+  expect build.next() == :launch(1)
+  build.finish(1)
+  expect build.next() == if outputs == [1, 1] { :skip(2) } else { :launch(2) }
+  expect build.add_need(2, 1) fails :already_started(2)
 }
 
 test "skips take no room, and come before launches" {
