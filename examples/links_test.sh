@@ -1,24 +1,7 @@
 #!/bin/sh
 # Links files to one another between runs of the demo, as a tool that saves disk space would.
 # Usage: links_test.sh PROGRAM
-set -e
-
-program=$1
-samples=$(cd "$(dirname "$0")/assets" && pwd)
-work=$(mktemp -d)
-trap 'rm -rf "$work"' EXIT
-cd "$work"
-
-fail() {
-  echo "$scene: $1"
-  exit 1
-}
-
-start_afresh() {
-  scene=$1
-  rm -rf assets out
-  cp -R "$samples" assets
-}
+. "$(dirname "$0")/test_helpers.sh"
 
 build() { timeout 10 "$program" assets out > log || fail 'the build failed'; }
 
@@ -26,17 +9,6 @@ expect_all_skipped() {
   build
   if grep -v '^skipped' log; then fail "that step wasn't skipped"; fi
 }
-
-# Usage: expect_lines FILE LINES...
-expect_lines() {
-  name=$1
-  shift
-  printf '%s\n' "$@" | cmp -s - "$name" || fail "$name has the wrong contents"
-}
-
-castle='castle: 4 towers, 1 moat'
-dragon='dragon: 900 health, breathes fire'
-hero='hero: 100 health, carries a sword'
 
 for kind in -f -sf; do
   start_afresh "a cooked copy that's linked to its asset by ln $kind"
@@ -86,7 +58,8 @@ edit() {
 
 all_but_the_output() { grep -r '' assets other | sort; }
 
-expect_right_pack() {
+# Works out the pack from the assets, without running the demo.
+expect_pack_matches_assets() {
   grep -v '^#' assets/manifest.txt | while read -r name; do grep -v '^#' "assets/$name.txt"; done |
     cmp -s - out/game.pack || fail 'the pack is wrong'
 }
@@ -103,7 +76,7 @@ try_link() {
   before=$(all_but_the_output)
   build
   [ "$(all_but_the_output)" = "$before" ] || fail 'a file outside the output folder was changed'
-  expect_right_pack
+  expect_pack_matches_assets
   expect_all_skipped
 }
 
@@ -129,13 +102,11 @@ for kind in -f -sf; do
 done
 
 # A link may also be made after the build has begun. This shell makes one as each step starts.
-mkdir tools
-cat > tools/sh <<'END'
-#!/bin/sh
-if [ -n "$4" ]; then ln "$KIND" "$4" "$6/${5#*/out/*/}"; fi
+make_stand_in_shell <<'END'
+name=${draft#*/out/*/}  # Drafts are in a folder of their own, under the names that they'll take.
+if [ -n "$source" ]; then ln "$KIND" "$source" "$output_folder/$name"; fi
 exec /bin/sh "$@"
 END
-chmod +x tools/sh
 for kind in -f -sf; do
   start_as_twins "ln $kind, from each step's source to its output, as it starts"
   edit manifest
@@ -143,7 +114,7 @@ for kind in -f -sf; do
   before=$(all_but_the_output)
   (KIND=$kind PATH="$work/tools:$PATH" && export KIND && build)
   [ "$(all_but_the_output)" = "$before" ] || fail 'a source was changed'
-  expect_right_pack
+  expect_pack_matches_assets
 done
 
 # A source may be the link, so that its contents are kept in the output folder.
@@ -165,7 +136,11 @@ expect_sources_kept() {
   status=0
   "$program" assets out > log 2> errors || status=$?
   [ "$(grep '' assets/*.txt)" = "$before" ] || fail 'a source was changed'
-  if [ $status = 0 ]; then expect_right_pack; else [ $status = 1 ] && [ -s errors ] || fail 'no reason was given'; fi
+  if [ $status = 0 ]; then
+    expect_pack_matches_assets
+  else
+    [ $status = 1 ] && [ -s errors ] || fail 'no reason was given'
+  fi
 }
 
 for name in manifest hero; do

@@ -1,24 +1,7 @@
 #!/bin/sh
 # Runs builds of the demo at the same time, or kills one, and checks the pack that they leave.
 # Usage: overlap_test.sh PROGRAM
-set -e
-
-program=$1
-samples=$(cd "$(dirname "$0")/assets" && pwd)
-work=$(mktemp -d)
-trap 'rm -rf "$work"' EXIT
-cd "$work"
-
-fail() {
-  echo "$scene: $1"
-  exit 1
-}
-
-start_afresh() {
-  scene=$1
-  rm -rf assets out clean
-  cp -R "$samples" assets
-}
+. "$(dirname "$0")/test_helpers.sh"
 
 # Usage: build_as NAME, which leaves NAME.errors and then NAME.status. It may be refused.
 build_as() {
@@ -35,11 +18,12 @@ has_built() {
   return 1
 }
 
-expect_right_pack() { cmp -s out/game.pack clean/game.pack || fail "the pack is wrong $1"; }
+# Usage: expect_pack_matches_clean WHEN. The folder "clean" has to have been built already.
+expect_pack_matches_clean() { cmp -s out/game.pack clean/game.pack || fail "the pack is wrong $1"; }
 
 expect_recovery() {
   "$program" assets out > log || fail 'a build that ran alone failed'
-  expect_right_pack 'after a build that ran alone'
+  expect_pack_matches_clean 'after a build that ran alone'
 }
 
 start_afresh 'two builds at once'
@@ -108,9 +92,9 @@ for call in $(ls calls); do
       timeout 5 "$program" assets clean > log || fail 'a build into another folder was held up'
 
       build_as second
-      if has_built second; then expect_right_pack 'as the second build ends'; fi
+      if has_built second; then expect_pack_matches_clean 'as the second build ends'; fi
       wait
-      if has_built second; then expect_right_pack 'once the first has ended too'; fi
+      if has_built second; then expect_pack_matches_clean 'once the first has ended too'; fi
       expect_recovery
     done
   done
@@ -139,12 +123,18 @@ for signal in TERM KILL; do
 done
 
 # Before there was a lock, two builds could leave these empty files, with receipts that match them.
+# The numbers come from the demo's `fingerprint`, a 128-bit FNV-1a that's written as its high and low halves.
 start_afresh 'a folder that an older demo spoiled'
 mkdir -p out/history
 touch out/names out/game.pack
-empty='7809847782465536322 7113472399480571277'
-scan=13260543030151940824 pack=13260543016311939544
-echo "1 8304077022547987801 16663621506045256499 $empty 0" > out/history/$scan
-echo "1 12081409526157442404 17588230480084640719 $empty 1 $scan $empty" > out/history/$pack
+empty='7809847782465536322 7113472399480571277'  # Of no bytes.
+scan=13260543030151940824 pack=13260543016311939544  # The steps' ids: the low halves for "scan" and "pack".
+# That demo had no version in its sources. Those were a step's script and a newline, and for the scan, then
+# the fingerprint of the sample manifest.
+scan_sources='8304077022547987801 16663621506045256499'
+pack_sources='12081409526157442404 17588230480084640719'
+# A history has the duration, the sources, the output, the number of inputs, and each input's step and output.
+echo "1 $scan_sources $empty 0" > out/history/$scan
+echo "1 $pack_sources $empty 1 $scan $empty" > out/history/$pack
 "$program" assets clean > log
 expect_recovery
