@@ -130,6 +130,17 @@ echo '# A comment.' >> assets/hero.txt
 "$program" assets out > log 2> errors || true
 expect_lines assets/hero.txt 'hero: 1' 'hero: shield' '# A comment.'
 
+start_afresh "an asset that's a link to its cooked copy, which cooking would change"
+build
+ln -sf ../out/cooked/hero assets/hero.txt
+printf '# Mine.\nhero: 1\n' > assets/hero.txt
+status=0
+"$program" assets out > log 2> errors || status=$?
+[ $status = 1 ] || fail "it exited with $status"
+expect_lines errors "can't replace $(pwd -P)/out/cooked/hero, since a source leads to it"
+expect_lines out/cooked/hero '# Mine.' 'hero: 1'
+expect_lines out/game.pack "$castle" "$dragon" "$hero"
+
 # However a source leads into the output folder, it's left alone. The build may have to be refused.
 expect_sources_kept() {
   before=$(grep '' assets/*.txt)
