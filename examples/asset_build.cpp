@@ -35,7 +35,7 @@ struct Job {
   std::string name;
   std::string script;  // For sh, with the source as $1, the output's draft as $2 and the output folder as $3.
   File source;         // Has no path if it only reads other steps' outputs.
-  fs::path writes;     // In the output folder.
+  fs::path writes;     // In the output folder, at a place that `layout` lists.
   Resources resources;
   File output = {};
 };
@@ -43,10 +43,11 @@ struct Job {
 class Build {
  public:
   Build(fs::path assets, fs::path out) : assets_(fs::absolute(assets)), out_(out, assets_) {
-    add({"scan", R"(sed '/^#/d; /^$/d' "$1" > "$2" && sort -u -o "$2" "$2")", assets_ / "manifest.txt",
-         "names", {1, 10 * mib}}, {});
-    add({"pack", R"(while IFS= read -r name; do cat "$3/cooked/$name" || exit; done < "$3/names" > "$2")", {},
-         "game.pack", {2, 800 * mib}}, {id_of("scan")});
+    const std::string scan = R"(sed '/^#/d; /^$/d' "$1" > "$2" && sort -u -o "$2" "$2")";
+    const std::string pack = "while IFS= read -r name; do cat \"$3/" + layout::cooked + "/$name\" || exit; "
+                             "done < \"$3/" + layout::names + "\" > \"$2\"";
+    add({"scan", scan, assets_ / "manifest.txt", layout::names, {1, 10 * mib}}, {});
+    add({"pack", pack, {}, layout::pack, {2, 800 * mib}}, {id_of("scan")});
   }
 
   bool run() {
@@ -65,7 +66,7 @@ class Build {
   }
 
  private:
-  static fs::path history_name(StepId id) { return "history/" + std::to_string(id); }
+  static fs::path history_name(StepId id) { return layout::history + '/' + std::to_string(id); }
 
   void add(Job job, std::vector<StepId> needs) {
     Step step;
@@ -92,11 +93,11 @@ class Build {
     std::cout << how << ' ' << jobs_.at(id).name << std::endl;
     if (id != id_of("scan")) return;
 
-    std::ifstream names(out_.root() / "names");
+    std::ifstream names(out_.root() / layout::names);
     if (!names) throw std::runtime_error("can't read the scan's output");
     for (std::string name; std::getline(names, name);) {
       if (name.find('/') != std::string::npos) throw std::runtime_error("an asset's name has a slash: " + name);
-      add({"cook " + name, R"(sed '/^#/d' "$1" > "$2")", assets_ / (name + ".txt"), "cooked/" + name,
+      add({"cook " + name, R"(sed '/^#/d' "$1" > "$2")", assets_ / (name + ".txt"), layout::cooked + '/' + name,
            {1, 400 * mib}}, {});
       dispatcher_.add_need(id_of("pack"), id_of("cook " + name));
     }

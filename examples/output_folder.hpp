@@ -14,6 +14,18 @@
 
 #include "files.hpp"
 
+// All that a build keeps in its output folder. OutputFolder only prepares what's in `files` and `folders`,
+// so a step mustn't write anywhere else.
+namespace layout {
+inline const std::string names = "names";      // The scan's output, with an asset's name on each line.
+inline const std::string pack = "game.pack";   // The cooked assets, joined.
+inline const std::string cooked = "cooked";    // Has a file for each asset.
+inline const std::string history = "history";  // Has a file for each step.
+
+inline const std::string files[] = {names, pack};
+inline const std::string folders[] = {cooked, history};
+}  // namespace layout
+
 // The names that the system follows to reach the sources. Replacing one would change a source.
 class SourceRoutes {
  public:
@@ -49,8 +61,8 @@ class OutputFolder {
   OutputFolder(const fs::path &where, const fs::path &assets) : root_(lock(where)), sources_(assets) {
     remove(drafts);
     fs::create_directory(root_ / drafts);
-    for (const char *name : {"names", "game.pack"}) unshare(name);
-    for (const fs::path folder : {"cooked", "history"}) {
+    for (const fs::path name : layout::files) unshare(name);
+    for (const fs::path folder : layout::folders) {
       if (fs::is_symlink(root_ / folder)) remove(folder);
       fs::create_directory(root_ / folder);
       fs::create_directory(draft(folder));
@@ -70,6 +82,8 @@ class OutputFolder {
 
   // Puts the draft in the file's place. The old file is never written, so nor is any that it's linked to.
   void publish(const fs::path &name) const {
+    // A file that a source leads to mustn't be replaced. But if the draft came out the same, it needn't be,
+    // and the build can go on.
     if (sources_.has(root_ / name) && contents_of(draft(name)) == contents_of(root_ / name)) return remove(draft(name));
     refuse_if_source(name);
     fs::rename(draft(name), root_ / name);
