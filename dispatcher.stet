@@ -475,7 +475,7 @@ fn Dispatcher.settle(edit self) {
 
   @unsettled.append(@chains.refresh(@plan, @depths))
 
-  // A step is listed once for each need that was added or met, and settling it may read them all.
+  // A step is listed once for each need that was added or met, and only has to be settled once.
   @unsettled = Set.of(@unsettled).keys()
   proof stays_settled(old self, @plan.nodes, @chains.lengths, @unsettled)
   while not @unsettled.is_empty() {

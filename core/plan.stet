@@ -27,9 +27,7 @@ pub type Plan {
   pub readonly running_count: Size = 0,
   pub readonly done_count: Size = 0,
   positions: Map<StepId, Position> = Map(),
-  // For the pending steps that may be current, but don't get their inputs as their receipts list
-  // them.
-  comparisons: Map<Position, Comparison> = Map(),
+  comparisons: List<Comparison?> = [],  // Each step has one while it's pending and may be current.
   pending_sizes: Sizes = Sizes.new(),
   // For each step that has started, how many were done by then. Only proofs use this.
   pub readonly turns: ProofOnly<List<Size>> = proof_only([]),
@@ -69,8 +67,8 @@ pub type Plan {
   }
   claim every id, at in @positions { at < @nodes.size and @nodes[at].step.id == id }
   claim every at, node in @nodes { @positions.get(node.step.id) == at }
-  claim every at, _ in @comparisons { at < @nodes.size }
-  claim every at, node in @nodes { is_compared(node, @nodes, @comparisons.get(at)) }
+  claim @comparisons.size == @nodes.size
+  claim every at, node in @nodes { is_compared(node, @nodes, @comparisons[at]) }
 
 spec fn needs_are_counted(node: Node, nodes: [Node]) -> Bool {
   node.needs_met <= node.needs.size
@@ -78,28 +76,18 @@ spec fn needs_are_counted(node: Node, nodes: [Node]) -> Bool {
     and every i in 0..node.needs_met { rules.is_done(nodes[node.needs[i]].state) }
 }
 
-// If the step may be current, the outputs of the needs that are met have been compared with its
-// receipt.
+// A step has a comparison just if it may yet be skipped, and that has seen the needs that are met.
 spec fn is_compared(node: Node, nodes: [Node], comparison: Comparison?) -> Bool {
   opaque
 
-  last = node.step.last_run else return true
-  if node.state is not :pending or not node.step.may_be_current() { return true }
-  if comparison is some(kept) {
-    return kept.expected == last.inputs
-      and kept.seen.size == node.needs_met
-      and are_first_inputs(kept.seen, node.needs_met, node.needs, nodes)
-  }
-
-  are_first_inputs(last.inputs, node.needs_met, node.needs, nodes)
-    and (not node.is_ready() or node.needs.size == 0 or node.needs.size == last.inputs.size)
-}
-
-// The first `count` needs supply the first `count` inputs, in order.
-spec fn are_first_inputs(inputs: [Input], count: Int, needs: [Position], nodes: [Node]) -> Bool {
-  count <= inputs.size
-    and count <= needs.size
-    and every i in 0..count { rules.supplies(nodes, needs[i], inputs[i]) }
+  if node.state is not :pending or not node.step.may_be_current() { return comparison is none }
+  comparison is some(kept)
+    and node.step.last_run is some(last)
+    and kept.expected == last.inputs
+    and kept.seen.size == node.needs_met
+    and node.needs_met <= node.needs.size
+    and every i in 0..node.needs_met { rules.supplies(nodes, node.needs[i], kept.seen[i]) }
+    and (not node.is_ready() or kept.has_answer())
 }
 
 pub fn Plan.new(limits: Resources) -> Plan { Plan { limits, free: limits } }
@@ -247,6 +235,7 @@ fn Plan.append(edit self, take nodes: List<Node>) {
     link(edit @dependents, first + offset, node.needs)
     @positions[node.step.id] = first + offset
     @pending_sizes.push(node.step.resources)
+    @comparisons.push(Comparison.of(node.step))
   }
 
   @nodes.append(nodes)
@@ -373,45 +362,27 @@ pub fn Plan.catch_up(edit self, at: Position) {
 
   var met = @nodes[at].needs_met
   while @nodes[at].needs.get(met) is some(need) and @nodes[need].state.is_done() { met += 1 }
-  if met > @nodes[at].needs_met { compare(edit @comparisons, @nodes, at, met) }
+  if met > @nodes[at].needs_met and edit @comparisons[at] is some(comparison) {
+    compare(edit comparison, @nodes[at], @nodes, met)
+  }
+
   @nodes[at].needs_met = met
 }
 
-// Compares a step's receipt with the outputs of its needs that have just been met, up to `met`.
-fn compare(edit comparisons: Map<Position, Comparison>, nodes: [Node], at: Position, met: Size) {
-  proved require at < nodes.size and nodes[at].needs_met < met
-  proved require needs_are_counted(Node { ..nodes[at], needs_met: met }, nodes)
-  proved require is_compared(nodes[at], nodes, comparisons.get(at))
-  claim is_compared(Node { ..nodes[at], needs_met: met }, nodes, comparisons.get(at))
-  claim every other: Position {
-    other == at or identical(comparisons.get(other), (old comparisons).get(other))
-  }
+// Shows a step's comparison the outputs of its needs that have just been met, up to `met`.
+fn compare(edit comparison: Comparison, node: Node, nodes: [Node], met: Size) {
+  proved require node.needs_met <= met and needs_are_counted(Node { ..node, needs_met: met }, nodes)
+  proved require is_compared(node, nodes, comparison)
+  claim is_compared(Node { ..node, needs_met: met }, nodes, comparison)
 
-  node = nodes[at]
-  last = node.step.last_run else return
-  if node.state is not :pending or not node.step.may_be_current() { return }
-  is_new = not comparisons.has(at)
-  if is_new and keeps_to_the_list(node, nodes, met, last.inputs) { return }
-
-  edit comparison = comparisons.get_or_insert_by(at, () => Comparison.new(last.inputs))
-  first = if is_new { 0 } else { node.needs_met }
-  for i in first..met {
+  last = node.step.last_run else panic("a step with a comparison has a receipt")
+  for i in node.needs_met..met {
     invariant comparison.expected == last.inputs and comparison.seen.size == i
 
-    comparison.see(nodes[node.needs[i]].as_input())
-  }
-}
-
-// Most steps get their inputs just as their receipts list them, which is much cheaper to see.
-fn keeps_to_the_list(node: Node, nodes: [Node], met: Size, listed: [Input]) -> Bool {
-  proved require needs_are_counted(Node { ..node, needs_met: met }, nodes)
-
-  if met > listed.size or (met == node.needs.size and met < listed.size) { return false }
-  for i in node.needs_met..met {
-    if nodes[node.needs[i]].as_input() != listed[i] { return false }
+    comparison.see(nodes[node.needs[i]].as_input(), last.inputs)
   }
 
-  true
+  if met == node.needs.size { comparison.conclude(last.inputs) }
 }
 
 // Whether the step was free to start when `catch_up` was last called for it.
@@ -440,16 +411,9 @@ pub fn Plan.current_output(self, at: Position) -> Fingerprint? {
   claim (result is not none) == rules.is_unchanged(@nodes[at], @nodes)
   claim if result is some(output) { @nodes[at].step.output_on_disk == output }
 
-  step = @nodes[at].step
-  last = try step.last_run
-  if not step.may_be_current() { return none }
-  is_match = if @comparisons.get(at) is some(comparison) {
-    comparison.is_match()
-  } else {
-    last.inputs.size == @nodes[at].needs.size
-  }
-
-  if is_match { last.output } else { none }
+  comparison = try @comparisons[at]
+  last = try @nodes[at].step.last_run
+  if comparison.is_match(last.inputs) { last.output } else { none }
 }
 
 pub fn Plan.skip(edit self, at: Position, output: Fingerprint) {
@@ -458,7 +422,7 @@ pub fn Plan.skip(edit self, at: Position, output: Fingerprint) {
   @turns = proof_only(@turns.with_item_at(at, @done_count))
   @done_count += 1
   @nodes[at].state = :skipped(output)
-  @comparisons.swap_remove(at)
+  @comparisons[at] = none
   @pending_sizes.set(at, no_size)
 }
 
@@ -471,7 +435,7 @@ pub fn Plan.start(edit self, at: Position) {
   @running_count += 1
   @turns = proof_only(@turns.with_item_at(at, @done_count))
   @nodes[at].state = :running
-  @comparisons.swap_remove(at)
+  @comparisons[at] = none
   @pending_sizes.set(at, no_size)
 }
 
@@ -541,7 +505,7 @@ fn Plan.give_up(edit self, at: Position) -> Bool {
 
   if @nodes[at].state is not :pending { return false }
   @nodes[at].state = :blocked
-  @comparisons.swap_remove(at)
+  @comparisons[at] = none
   @pending_sizes.set(at, no_size)
   true
 }
