@@ -27,8 +27,7 @@ pub type Plan {
   pub readonly running_count: Size = 0,
   pub readonly done_count: Size = 0,
   positions: Map<StepId, Position> = Map(),
-  comparisons: List<Comparison?> = [],  // Each step has one while it's pending and may be current.
-  pending_sizes: Sizes = Sizes.new(),
+  pending: Pending = Pending {},
   // For each step that has started, how many were done by then. Only proofs use this.
   pub readonly turns: ProofOnly<List<Size>> = proof_only([]),
 }
@@ -38,8 +37,8 @@ pub type Plan {
   claim rules.memory_in_use(@nodes) + @free.memory == @limits.memory
   // Every step that may yet be launched would fit if it ran alone.
   claim rules.pending_are_within(@nodes, @limits)
-  claim @pending_sizes.of.size == @nodes.size and every at, node in @nodes {
-    @pending_sizes.of[at] == if node.state is :pending { node.step.resources } else { no_size }
+  claim @pending.sizes.of.size == @nodes.size and every at, node in @nodes {
+    @pending.sizes.of[at] == if node.state is :pending { node.step.resources } else { no_size }
   }
   // **Order.** A step that has started has had all its needs met.
   claim every node in @nodes { needs_are_counted(node, @nodes) }
@@ -67,8 +66,27 @@ pub type Plan {
   }
   claim every id, at in @positions { at < @nodes.size and @nodes[at].step.id == id }
   claim every at, node in @nodes { @positions.get(node.step.id) == at }
-  claim @comparisons.size == @nodes.size
-  claim every at, node in @nodes { is_compared(node, @nodes, @comparisons[at]) }
+  claim @pending.comparisons.size == @nodes.size
+  claim every at, node in @nodes { is_compared(node, @nodes, @pending.comparisons[at]) }
+
+// What's only kept of a step while it's pending, by position.
+type Pending {
+  sizes: Sizes = Sizes.new(),
+  comparisons: List<Comparison?> = [],  // Only for the steps that may be current.
+}
+
+fn Pending.push(edit self, step: Step) {
+  @sizes.push(step.resources)
+  @comparisons.push(Comparison.of(step))
+}
+
+// Forgets a step that has been skipped, launched or blocked.
+fn Pending.clear(edit self, at: Position) {
+  proved require at < @sizes.of.size and at < @comparisons.size
+
+  @sizes.set(at, no_size)
+  @comparisons[at] = none
+}
 
 spec fn needs_are_counted(node: Node, nodes: [Node]) -> Bool {
   node.needs_met <= node.needs.size
@@ -96,7 +114,7 @@ pub fn Plan.new(limits: Resources) -> Plan { Plan { limits, free: limits } }
 pub fn Plan.set_limits(edit self, limits: Resources) fails LimitsProblem {
   // The pending steps come first, so that a caller doesn't let the running ones end for nothing.
   if not @largest_pending().fits_in(limits) {
-    at = @pending_sizes.of.find_where(size => not size.fits_in(limits))
+    at = @pending.sizes.of.find_where(size => not size.fits_in(limits))
       else panic("the largest size is some step's")
     fail :below_pending(@nodes[at].step.id)
   }
@@ -111,7 +129,7 @@ pub fn Plan.set_limits(edit self, limits: Resources) fails LimitsProblem {
 pub fn Plan.largest_pending(self) -> Resources {
   claim rules.are_lowest_limits(result, no_size, @nodes)
 
-  @pending_sizes.largest()
+  @pending.sizes.largest()
 }
 
 pub spec fn Plan.position_of(self, id: StepId) -> Position? { @positions.get(id) }
@@ -234,8 +252,7 @@ fn Plan.append(edit self, take nodes: List<Node>) {
 
     link(edit @dependents, first + offset, node.needs)
     @positions[node.step.id] = first + offset
-    @pending_sizes.push(node.step.resources)
-    @comparisons.push(Comparison.of(node.step))
+    @pending.push(node.step)
   }
 
   @nodes.append(nodes)
@@ -362,7 +379,7 @@ pub fn Plan.catch_up(edit self, at: Position) {
 
   var met = @nodes[at].needs_met
   while @nodes[at].needs.get(met) is some(need) and @nodes[need].state.is_done() { met += 1 }
-  if met > @nodes[at].needs_met and edit @comparisons[at] is some(comparison) {
+  if met > @nodes[at].needs_met and edit @pending.comparisons[at] is some(comparison) {
     compare(edit comparison, @nodes[at], @nodes, met)
   }
 
@@ -411,7 +428,7 @@ pub fn Plan.current_output(self, at: Position) -> Fingerprint? {
   claim (result is not none) == rules.is_unchanged(@nodes[at], @nodes)
   claim if result is some(output) { @nodes[at].step.output_on_disk == output }
 
-  comparison = try @comparisons[at]
+  comparison = try @pending.comparisons[at]
   last = try @nodes[at].step.last_run
   if comparison.is_match(last.inputs) { last.output } else { none }
 }
@@ -422,12 +439,13 @@ pub fn Plan.skip(edit self, at: Position, output: Fingerprint) {
   @turns = proof_only(@turns.with_item_at(at, @done_count))
   @done_count += 1
   @nodes[at].state = :skipped(output)
-  @comparisons[at] = none
-  @pending_sizes.set(at, no_size)
+  @pending.clear(at)
 }
 
 pub fn Plan.start(edit self, at: Position) {
   proved require @nodes[at].is_ready(), @nodes[at].step.resources.fits_in(@free)
+  claim @nodes == (old @nodes).with_item_at(at, Node { ..(old @nodes)[at], state: :running })
+  claim @limits == old @limits and @dependents == old @dependents
 
   taken = @nodes[at].step.resources
   @free.processors -= taken.processors
@@ -435,8 +453,7 @@ pub fn Plan.start(edit self, at: Position) {
   @running_count += 1
   @turns = proof_only(@turns.with_item_at(at, @done_count))
   @nodes[at].state = :running
-  @comparisons[at] = none
-  @pending_sizes.set(at, no_size)
+  @pending.clear(at)
 }
 
 pub fn Plan.find_running(self, id: StepId) -> Position fails Problem {
@@ -505,7 +522,6 @@ fn Plan.give_up(edit self, at: Position) -> Bool {
 
   if @nodes[at].state is not :pending { return false }
   @nodes[at].state = :blocked
-  @comparisons[at] = none
-  @pending_sizes.set(at, no_size)
+  @pending.clear(at)
   true
 }

@@ -75,6 +75,12 @@ pub spec fn Timeline.agrees_with(self, nodes: [Node]) -> Bool {
 pub proof fn Timeline.lists_the_running(self, nodes: [Node]) {
   require @agrees_with(nodes)
   claim rules.lists_the_running(@runs(), nodes)
+
+  prove every at, node in nodes {
+    if node.state is :running {
+      @run_of(at) is some(run) and run.position == at and @order.has(run)
+    }
+  }
 }
 
 pub fn Timeline.new() -> Timeline {
