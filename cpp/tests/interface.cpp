@@ -1,29 +1,8 @@
 // Checks that each kind of value crosses between C++ and the library intact.
-#include "dispatcher.hpp"
-#include "expect.hpp"
-
-using namespace dispatch;
-
-static Step job(StepId id, std::vector<StepId> needs = {}, Resources resources = {1, 0}) {
-  Step step;
-  step.id = id;
-  step.needs = std::move(needs);
-  step.resources = resources;
-  return step;
-}
+#include "helpers.hpp"
 
 static bool is(Action action, Action::Kind kind, StepId step = 0) {
   return action.kind == kind && action.step == step;
-}
-
-template <class Call>
-static bool is_refused(Refused::Kind kind, const std::vector<StepId> &steps, Call call) {
-  try {
-    call();
-  } catch (const Refused &refused) {
-    return refused.kind == kind && refused.steps == steps;
-  }
-  return false;
 }
 
 static void runs_in_order_within_limits() {
@@ -106,22 +85,13 @@ static void refusals_are_thrown() {
   EXPECT(is(build.next(), Action::launch, 1));
 }
 
-static std::optional<RefusedTime::Kind> refusal_of(Dispatcher &build, std::int64_t time) {
-  try {
-    build.tell_time(time);
-  } catch (const RefusedTime &refused) {
-    return refused.kind;
-  }
-  return std::nullopt;
-}
-
 static void bad_times_are_thrown() {
   const std::int64_t latest = std::int64_t(1) << 62;
   Dispatcher build({4, 100});
-  EXPECT(refusal_of(build, -1) == RefusedTime::out_of_range);
-  EXPECT(refusal_of(build, latest + 1) == RefusedTime::out_of_range);
-  EXPECT(!refusal_of(build, latest));
-  EXPECT(refusal_of(build, latest - 1) == RefusedTime::earlier_than_last);
+  EXPECT(is_refused(RefusedTime::out_of_range, {}, [&] { build.tell_time(-1); }));
+  EXPECT(is_refused(RefusedTime::out_of_range, {}, [&] { build.tell_time(latest + 1); }));
+  build.tell_time(latest);
+  EXPECT(is_refused(RefusedTime::earlier_than_last, {}, [&] { build.tell_time(latest - 1); }));
 }
 
 static void a_wait_names_the_holder() {
@@ -153,21 +123,12 @@ static void the_limits_can_change() {
   EXPECT(is(build.next(), Action::launch, 2));
 }
 
-static bool are_refused(Dispatcher &build, Resources limits, RefusedLimits::Kind kind, StepId step = 0) {
-  try {
-    build.set_limits(limits);
-  } catch (const RefusedLimits &refused) {
-    return refused.kind == kind && refused.step == step;
-  }
-  return false;
-}
-
 static void bad_limits_are_thrown() {
   Dispatcher build({4, 100});
   build.add({job(UINT64_MAX, {}, {3, 0})});
-  EXPECT(are_refused(build, {2, 100}, RefusedLimits::below_pending, UINT64_MAX));
+  EXPECT(is_refused(RefusedLimits::below_pending, {UINT64_MAX}, [&] { build.set_limits({2, 100}); }));
   EXPECT(is(build.next(), Action::launch, UINT64_MAX));
-  EXPECT(are_refused(build, {2, 100}, RefusedLimits::below_running));
+  EXPECT(is_refused(RefusedLimits::below_running, {0}, [&] { build.set_limits({2, 100}); }));
   build.report_success(UINT64_MAX, {});
   build.set_limits({2, 100});
   EXPECT(is_refused(Refused::exceeds_limits, {1}, [&] { build.add({job(1, {}, {3, 0})}); }));

@@ -1,34 +1,16 @@
 // Checks the way of changing the limits that users are shown. test/hosts.sh copies `try_limits` from
 // README.md to readme.hpp.
 #include <algorithm>
-#include <ctime>
 #include <deque>
 #include <iostream>
 #include <random>
 
-#include "dispatcher.hpp"
-#include "expect.hpp"
-
-using namespace dispatch;
-
+#include "helpers.hpp"
 #include "readme.hpp"
-
-static Step job(StepId id, Resources resources, std::vector<StepId> needs = {}) {
-  Step step;
-  step.id = id;
-  step.resources = resources;
-  step.needs = std::move(needs);
-  return step;
-}
 
 // Why a step that needs itself is refused shows whether it's within the limits, and changes nothing.
 static bool allows(Dispatcher &build, Resources size) {
-  try {
-    build.add({job(UINT64_MAX, size, {UINT64_MAX})});
-  } catch (const Refused &refused) {
-    return refused.kind == Refused::cycle;
-  }
-  return false;
+  return is_refused(Refused::cycle, {UINT64_MAX}, [&] { build.add({job(UINT64_MAX, {UINT64_MAX}, size)}); });
 }
 
 static bool has_limits(Dispatcher &build, Resources limits) {
@@ -37,9 +19,9 @@ static bool has_limits(Dispatcher &build, Resources limits) {
 
 static void a_large_last_step_keeps_only_its_own_size() {
   Dispatcher build({16, 64'000});
-  Step pack = job(12, {8, 8000});
+  Step pack = job(12, {}, {8, 8000});
   for (StepId id = 0; id < 12; id++) {
-    build.add({job(id, {1, 1000})});
+    build.add({job(id, {}, {1, 1000})});
     pack.needs.push_back(id);
   }
   build.add({pack});
@@ -50,13 +32,8 @@ static void a_large_last_step_keeps_only_its_own_size() {
 
 static void each_limit_goes_as_low_as_it_can() {
   Dispatcher build({8, 8000});
-  build.add({job(1, {6, 1000}), job(2, {1, 7000}), job(3, {7, 500})});
-  try {
-    build.set_limits({4, 6000});
-    EXPECT(false);
-  } catch (const RefusedLimits &refused) {
-    EXPECT(refused.kind == RefusedLimits::below_pending && refused.step == 1);
-  }
+  build.add({job(1, {}, {6, 1000}), job(2, {}, {1, 7000}), job(3, {}, {7, 500})});
+  EXPECT(is_refused(RefusedLimits::below_pending, {1}, [&] { build.set_limits({4, 6000}); }));
   EXPECT(try_limits(build, {4, 6000}) && has_limits(build, {7, 7000}));
   for (int i = 0; i < 3; i++) build.report_success(build.next().step, {});
   EXPECT(try_limits(build, {4, 6000}) && has_limits(build, {4, 6000}));
@@ -64,10 +41,10 @@ static void each_limit_goes_as_low_as_it_can() {
 
 static void rising_sizes_take_one_quick_try() {
   Dispatcher build({8, 100'000});
-  for (StepId id = 1; id <= 100'000; id++) build.add({job(id, {1, id})});
-  const std::clock_t start = std::clock();
+  for (StepId id = 1; id <= 100'000; id++) build.add({job(id, {}, {1, id})});
+  const Stopwatch stopwatch;
   EXPECT(try_limits(build, {4, 50'000}) && has_limits(build, {4, 100'000}));
-  EXPECT(std::clock() - start < CLOCKS_PER_SEC / 10);
+  EXPECT(stopwatch.seconds() < 0.1);
 }
 
 // At any point of any build, each limit becomes the larger of what's wanted and the most that a pending
@@ -82,7 +59,7 @@ static void random_builds_get_the_lowest_limits(std::mt19937_64 &rng) {
   for (int turn = 0; turn < 100; turn++) {
     const StepId some_id = steps.empty() ? 0 : rng() % steps.size();
     if (steps.empty() || rng() % 4 == 0) {
-      Step step = job(steps.size(), within(limits));
+      Step step = job(steps.size(), {}, within(limits));
       if (!steps.empty() && rng() % 2) step.needs = {some_id};
       if (rng() % 4 == 0) step.last_run = Receipt{}, step.output_on_disk = Fingerprint{};
       build.add({steps.emplace_back(step)});
@@ -112,17 +89,17 @@ static void random_builds_get_the_lowest_limits(std::mt19937_64 &rng) {
 // The processor time of a build of steps with these needs for memory, which tries the limits before
 // every decision. The largest go first, so the most that's pending changes all the time.
 static double seconds_for(const std::vector<std::uint64_t> &sizes, std::optional<Resources> wanted) {
-  const std::clock_t start = std::clock();
+  const Stopwatch stopwatch;
   Dispatcher build({8, sizes.size()});
   for (StepId id = 0; id < sizes.size(); id++) {
-    Step step = job(id, {1, sizes[id]});
+    Step step = job(id, {}, {1, sizes[id]});
     step.duration_ms = sizes[id];
     build.add({step});
   }
   std::deque<StepId> running;
   for (;;) {
     const Action action = wanted && !try_limits(build, *wanted) ? Action{Action::wait} : build.next();
-    if (action.kind == Action::built) return double(std::clock() - start) / CLOCKS_PER_SEC;
+    if (action.kind == Action::built) return stopwatch.seconds();
     if (action.kind == Action::launch) {
       running.push_back(action.step);
     } else {

@@ -1,23 +1,12 @@
 // Checks that a step's receipt never makes a build much slower, however long the step waits.
 #include <algorithm>
-#include <ctime>
 #include <deque>
 #include <random>
 
-#include "dispatcher.hpp"
-#include "expect.hpp"
-
-using namespace dispatch;
+#include "helpers.hpp"
 
 static const StepId pack_id = UINT64_MAX;
 static const double max_slowdown = 4;
-
-static Step new_step(StepId id, std::uint32_t processors = 1) {
-  Step step;
-  step.id = id;
-  step.resources = {processors, 0};
-  return step;
-}
 
 struct Outcome {
   Action::Kind pack = Action::wait;  // Whether it was launched or skipped.
@@ -29,7 +18,7 @@ struct Outcome {
 // processor, so it has to wait for them all. Each step's output is its id, but for `changed`.
 template <class After>
 static Outcome run(Dispatcher &build, StepId count, std::optional<StepId> changed, After after) {
-  const std::clock_t start = std::clock();
+  const Stopwatch stopwatch;
   Outcome outcome;
   std::deque<StepId> running;
   StepId done = 0;
@@ -56,12 +45,12 @@ static Outcome run(Dispatcher &build, StepId count, std::optional<StepId> change
       after(id);
     }
   }
-  outcome.seconds = double(std::clock() - start) / CLOCKS_PER_SEC;
+  outcome.seconds = stopwatch.seconds();
   return outcome;
 }
 
 static Step pack_with(const std::optional<Receipt> &receipt) {
-  Step pack = new_step(pack_id, 8);
+  Step pack = job(pack_id, {}, {8, 0});
   pack.last_run = receipt;
   pack.output_on_disk = {0, pack_id};
   return pack;
@@ -81,16 +70,18 @@ static void expect_quick(const char *name, const Outcome &first, Action::Kind ex
 
 static void a_pack_gains_each_step_as_a_need() {
   const StepId count = 100'000;
-  auto build_with = [](const std::optional<Receipt> &receipt, std::optional<StepId> changed) {
+  auto build_gaining_needs = [](const std::optional<Receipt> &receipt, std::optional<StepId> changed) {
     Dispatcher build({8, 0});
-    for (StepId id = 0; id < count; id++) build.add({new_step(id)});
+    for (StepId id = 0; id < count; id++) build.add({job(id)});
     build.add({pack_with(receipt)});
     return run(build, count, changed, [&](StepId id) { build.add_need(pack_id, id); });
   };
-  const Outcome first = build_with(std::nullopt, std::nullopt);
+  const Outcome first = build_gaining_needs(std::nullopt, std::nullopt);
   EXPECT(first.pack == Action::launch);
-  expect_quick("nothing changed", first, Action::skip, [&] { return build_with(first.receipt, std::nullopt); });
-  expect_quick("the last changed", first, Action::launch, [&] { return build_with(first.receipt, count - 1); });
+  expect_quick("nothing changed", first, Action::skip,
+               [&] { return build_gaining_needs(first.receipt, std::nullopt); });
+  expect_quick("the last changed", first, Action::launch,
+               [&] { return build_gaining_needs(first.receipt, count - 1); });
 }
 
 // Each way to make the dispatcher look at a waiting pack again, as each step is done.
@@ -114,18 +105,18 @@ static Receipt edited(Receipt receipt, Edit edit, std::mt19937_64 &rng) {
 }
 
 // The pack starts with as many needs again, which are done. It waits for room, or behind other skips.
-static Outcome build_with(const std::optional<Receipt> &receipt, Nudge nudge, bool are_skipped) {
+static Outcome build_while_nudging(const std::optional<Receipt> &receipt, Nudge nudge, bool are_skipped) {
   const StepId count = 10'000;
   Dispatcher build({8, 0});
   Step pack = pack_with(receipt);
   for (StepId id = count; id < 2 * count; id++) {
-    build.add({new_step(id)});
+    build.add({job(id)});
     pack.needs.push_back(id);
   }
   run(build, 0, std::nullopt, [](StepId) {});
 
   for (StepId id = 0; id < count; id++) {
-    Step step = new_step(id);
+    Step step = job(id);
     step.output_on_disk = {0, id};
     if (are_skipped) step.last_run = Receipt{{}, {}, {0, id}};
     build.add({step});
@@ -135,8 +126,7 @@ static Outcome build_with(const std::optional<Receipt> &receipt, Nudge nudge, bo
     if (nudge != longer_chain || id == count - 1) build.add_need(pack_id, id);
     if (nudge == new_and_repeated_needs) build.add_need(pack_id, id / 2);
     if (nudge == longer_chain) {
-      Step later = new_step(2 * count + id);
-      later.needs = {pack_id};
+      Step later = job(2 * count + id, {pack_id});
       later.duration_ms = id;
       build.add({later});
     }
@@ -147,12 +137,12 @@ static void any_receipt_is_cheap_however_the_pack_waits() {
   std::mt19937_64 rng(1);
   for (bool are_skipped : {false, true}) {
     for (int nudge = 0; nudge < nudge_count; nudge++) {
-      const Outcome first = build_with(std::nullopt, Nudge(nudge), are_skipped);
+      const Outcome first = build_while_nudging(std::nullopt, Nudge(nudge), are_skipped);
       for (int edit = 0; edit < edit_count; edit++) {
         const Receipt receipt = edited(first.receipt, Edit(edit), rng);
         const std::string name = "nudge " + std::to_string(nudge) + ", edit " + std::to_string(edit);
         expect_quick(name.c_str(), first, edit < other_output ? Action::skip : Action::launch,
-                     [&] { return build_with(receipt, Nudge(nudge), are_skipped); });
+                     [&] { return build_while_nudging(receipt, Nudge(nudge), are_skipped); });
       }
     }
   }

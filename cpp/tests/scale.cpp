@@ -3,15 +3,11 @@
 // Usage: scale STEPS
 #include <pthread.h>
 
-#include <ctime>
 #include <functional>
 #include <queue>
 #include <random>
 
-#include "dispatcher.hpp"
-#include "expect.hpp"
-
-using namespace dispatch;
+#include "helpers.hpp"
 
 static const Resources usual_limits = {32, 64'000}, wide_limits = {64, 64'000};
 static std::mt19937_64 rng(1);
@@ -30,11 +26,9 @@ struct Simulation {
 
   explicit Simulation(Resources room = usual_limits) : limits(room) {}
 
+  // Makes the next step, with a random size and duration. It still has to be added to the build.
   Step &new_step(std::vector<StepId> needs = {}) {
-    Step &step = steps.emplace_back();
-    step.id = steps.size() - 1;
-    step.needs = std::move(needs);
-    step.resources = {1, 1 + rng() % 4000};
+    Step &step = steps.emplace_back(job(steps.size(), std::move(needs), {1, 1 + rng() % 4000}));
     step.duration_ms = 1 + rng() % 10'000;
     is_done.push_back(false);
     return step;
@@ -77,7 +71,8 @@ struct Simulation {
     }
   }
 
-  // As the README shows, this returns false while some running steps have to end first.
+  // Returns false while some running steps have to end first. The shapes never want less than a pending
+  // step takes, so this sets just what's wanted. limits.cpp tests the README's way, by `nearest_limits`.
   bool try_wanted_limits() {
     if (!wanted_limits) return true;
     try {
@@ -296,11 +291,10 @@ static void changing_limits(StepId count) {
 
 using Shape = void (*)(StepId);
 
-// Processor time, which doesn't count the time that other programs had the processor.
 static double seconds_for(Shape shape, StepId steps, int builds) {
-  const std::clock_t start = std::clock();
+  const Stopwatch stopwatch;
   for (int i = 0; i < builds; i++) shape(steps);
-  return double(std::clock() - start) / CLOCKS_PER_SEC;
+  return stopwatch.seconds();
 }
 
 // A limit in seconds would depend on the machine. So one large build is compared with the same
