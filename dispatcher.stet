@@ -236,44 +236,65 @@ export fn Dispatcher.next(edit self) -> Action {
   spec runs = (old @timeline).runs()
   spec was = old self
 
+  // A decision goes by the true lengths of the chains, and by just the steps that are running.
   claim rules.are_chains(@chains.lengths, before) and rules.lists_the_running(runs, before)
 
-  // The step that's launched was ready, fits, and isn't current or held back, and no other such
-  // step is ahead of it.
+  // **A launch.** The step was ready, fits, and isn't current or held back, and nothing could have
+  // been skipped. `goes_first` ranks it by the lengths on record, and is what settles a tie.
+  // `heads_the_longest` is the spec's own rule, about the chains themselves, so it would catch
+  // lengths that were defined wrongly.
   claim if result is :launch(id) {
+    spec terms = @terms_at(was)
     @plan.position_of(id) is some(at)
-      and rules.may_launch(at, before, @terms_at(was))
+      and rules.may_launch(at, before, terms)
+      and rules.has_no_skip_before(before.size, before)
+      and rules.goes_first(at, before, terms)
+      and rules.heads_the_longest(at, before, terms)
+      // It alone has started, and is expected to end its duration after the time last told.
       and @plan.nodes[at].state is :running
       and rules.only_moves(before, @plan.nodes, id)
-      and rules.goes_first(at, before, @terms_at(was))
-  }
-
-  // The same in the spec's words, about the chains themselves and not the lengths on record.
-  claim if result is :launch(id) {
-    @plan.position_of(id) is some(at) and rules.heads_the_longest(at, before, @terms_at(was))
-  }
-
-  // It's expected to end its duration after the time that was last told.
-  claim if result is :launch(id) {
-    @plan.position_of(id) is some(at)
       and @timeline.run_of(at) is some(run)
       and run.position == at
       and run.end_ms == Int(@now else 0) + before[at].step.duration_ms
       and rules.joins(runs, run, @timeline.runs())
+      // If it ranks below the holder, the due time hasn't moved.
+      and if terms.hold is some(hold) and rules.is_ahead(hold.holder, at, @chains.lengths) {
+        is_due(hold, @timeline.runs(), @plan.limits)
+      }
   } else {
     @timeline.runs() == runs
   }
 
-  // The due time is the first at which the holder is expected to fit, and it's still that after a
-  // step that ranks below the holder is launched.
-  claim if @terms_at(was).hold is some(hold) { is_due(hold, runs, @plan.limits) }
-  claim if result is :launch(id)
-      and @plan.position_of(id) is some(at)
-      and @terms_at(was).hold is some(hold) {
-    if rules.is_ahead(hold.holder, at, @chains.lengths) {
-      is_due(hold, @timeline.runs(), @plan.limits)
-    }
+  // **A skip.** The step was ready and current, and the first such to have been added.
+  claim if result is :skip(id) {
+    @plan.position_of(id) is some(at)
+      and rules.is_ready(before[at], before)
+      and rules.is_unchanged(before[at], before)
+      and rules.has_no_skip_before(at, before)
+      and @plan.nodes[at].state is :skipped(output)
+      and before[at].step.output_on_disk == output
+      and rules.only_moves(before, @plan.nodes, id)
   }
+
+  // **Any other answer** means that there was nothing to launch or skip.
+  claim if result is :wait(_) | :built | :failed {
+    rules.only_moves(before, @plan.nodes, none) and rules.is_stalled(before, @terms_at(was))
+  }
+
+  claim if result is :wait(named) {
+    names_the_holder(named, @terms_at(was).hold, before)
+      and any node in before { node.state is :running }
+  }
+
+  // **The end.** No step is forgotten: a build only ends unbuilt if a step has failed, and then all
+  // that's left undone has failed or is blocked.
+  claim (result is :built) == every node in before { rules.is_done(node.state) }
+  claim if result is :failed {
+    rules.has_failure(before) and every node in before { node.state is not :pending | :running }
+  }
+
+  // **Holding room.** The due time is the first at which the holder is expected to fit.
+  claim if @terms_at(was).hold is some(hold) { is_due(hold, runs, @plan.limits) }
 
   // With no marks, nothing is held back, whatever times were told. So a step that fits is only
   // passed over for a skip, or for one that's ahead of it.
@@ -287,45 +308,6 @@ export fn Dispatcher.next(edit self) -> Action {
       }
     }
   }
-
-  // The step that's skipped was ready and current.
-  claim if result is :skip(id) {
-    @plan.position_of(id) is some(at)
-      and rules.is_ready(before[at], before)
-      and rules.is_unchanged(before[at], before)
-      and @plan.nodes[at].state is :skipped(output)
-      and before[at].step.output_on_disk == output
-      and rules.only_moves(before, @plan.nodes, id)
-  }
-
-  // Skips come first, in the order of adding, so a current step never holds back a longer chain.
-  claim if result is :launch(_) { rules.has_no_skip_before(before.size, before) }
-  claim if result is :skip(id) {
-    @plan.position_of(id) is some(at) and rules.has_no_skip_before(at, before)
-  }
-
-  // Otherwise there was nothing to launch or skip.
-  claim if result is :wait(_) | :built | :failed {
-    rules.only_moves(before, @plan.nodes, none) and rules.is_stalled(before, @terms_at(was))
-  }
-
-  claim if result is :wait(named) { names_the_holder(named, @terms_at(was).hold, before) }
-
-  claim if result is :wait(_) {
-    any node in before { node.state is :running }
-  }
-
-  claim if result is :built | :failed {
-    every node in before { node.state is not :running }
-  }
-
-  // No step is forgotten: a build only ends unbuilt if a step has failed, and then all that's
-  // left undone has failed or is blocked.
-  claim if result is :failed {
-    rules.has_failure(before) and every node in before { node.state is not :pending }
-  }
-
-  claim (result is :built) == every node in before { rules.is_done(node.state) }
 
   @settle()
   spec settled = @plan.nodes
@@ -432,6 +414,11 @@ fn Dispatcher.outcome(self, hold: Hold?) -> Action {
   prove rules.processors_in_use(nodes) == 0 and rules.memory_in_use(nodes) == 0
   proof nothing_is_forgotten(self)
   if @plan.done_count == @plan.nodes.size { :built } else { :failed }
+}
+
+// The step at `at` has taken this state, and that's the only change.
+spec fn is_moved(before: [Node], after: [Node], at: Position, state: State) -> Bool {
+  at < before.size and after == before.with_item_at(at, Node { ..before[at], state })
 }
 
 fn Dispatcher.skip(edit self, at: Position, output: Fingerprint) {
@@ -575,6 +562,13 @@ export fn Dispatcher.report_failure(edit self, id: StepId) fails Problem {
   @timeline.finish(at)
   block(edit @plan, edit @chains, edit @unsettled, @plan.dependents[at])
   proof stays_settled(old self, @plan.nodes, @chains.lengths, @unsettled)
+}
+
+// The step's run is the only one that has gone.
+spec fn has_left(id: StepId, before: Dispatcher, after: Dispatcher) -> Bool {
+  before.plan.position_of(id) is some(at)
+    and before.timeline.run_of(at) is some(run)
+    and rules.leaves(before.timeline.runs(), run, after.timeline.runs())
 }
 
 // This isn't a method, since a Dispatcher's claims don't hold until it has run.

@@ -35,13 +35,6 @@ spec fn names_the_holder(named: Holder?, hold: rules.Hold?, nodes: [Node]) -> Bo
     and holder.due_ms == right.due_ms
 }
 
-// The step's run is the only one that has gone.
-spec fn has_left(id: StepId, before: Dispatcher, after: Dispatcher) -> Bool {
-  before.plan.position_of(id) is some(at)
-    and before.timeline.run_of(at) is some(run)
-    and rules.leaves(before.timeline.runs(), run, after.timeline.runs())
-}
-
 // The holder is expected to fit from its due time on, and not before.
 spec fn is_due(hold: rules.Hold, runs: [Run], limits: Resources) -> Bool {
   every time: Int {

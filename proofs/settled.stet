@@ -69,8 +69,3 @@ proof fn looks_the_same(before: [Node], after: [Node], terms: Terms) {
   claim rules.processors_in_use(before) == rules.processors_in_use(after)
   claim rules.memory_in_use(before) == rules.memory_in_use(after)
 }
-
-// The step at `at` has taken this state, and that's the only change.
-spec fn is_moved(before: [Node], after: [Node], at: Position, state: State) -> Bool {
-  at < before.size and after == before.with_item_at(at, Node { ..before[at], state })
-}
