@@ -168,17 +168,17 @@ test "in a tie, the step that was added first goes first" {
 
 test "a step that doesn't fit is overtaken by the best one that does" {
   var build = build_of([
-    job(1).lasting(9).taking(1, 60),
-    job(2).lasting(8).taking(1, 60),
-    job(3).lasting(7).taking(4, 0),
-    job(4).lasting(5).taking(1, 40),
-    job(5).lasting(6).taking(2, 40),
+    job(1).taking(1, 60).lasting(9),
+    job(2).taking(1, 60).lasting(8),
+    job(3).taking(4, 0).lasting(7),
+    job(4).taking(1, 40).lasting(5),
+    job(5).taking(2, 40).lasting(6),
   ])
   expect build.launch_all() == [1, 5]
 }
 
 test "a step that's added later lengthens the chains that lead to it" {
-  var build = build_of([job(1).lasting(10), job(2), job(3, [2]), job(4).lasting(99).taking(4, 0)])
+  var build = build_of([job(1).lasting(10), job(2), job(3, [2]), job(4).taking(4, 0).lasting(99)])
   expect build.launch_all() == [4]
   build.add([job(5, [3]).lasting(20)])
   build.finish(4)
@@ -187,7 +187,7 @@ test "a step that's added later lengthens the chains that lead to it" {
 
 test "a blocked step no longer counts in a chain" {
   var build = build_of([
-    job(1).lasting(5).taking(4, 0),
+    job(1).taking(4, 0).lasting(5),
     job(2),
     job(3, [2]),
     job(4, [1, 3]).lasting(100),
@@ -286,7 +286,7 @@ test "a discovered need is an input like any other" {
 
 test "a ready step that gains a need goes back to waiting, and passes its chain on" {
   var build =
-    build_of([job(1).lasting(99).taking(4, 0), job(2).lasting(50), job(3).lasting(9), job(4)])
+    build_of([job(1).taking(4, 0).lasting(99), job(2).lasting(50), job(3).lasting(9), job(4)])
   expect build.launch_all() == [1]
   build.add_need(2, 4)
   build.finish(1)
@@ -294,7 +294,7 @@ test "a ready step that gains a need goes back to waiting, and passes its chain 
 }
 
 test "a discovered need on a failed step blocks, and a blocked step still takes needs" {
-  var build = build_of([job(1).lasting(9).taking(4, 0), job(2), job(3, [2]), job(4)])
+  var build = build_of([job(1).taking(4, 0).lasting(9), job(2), job(3, [2]), job(4)])
   expect build.launch_all() == [1]
   build.report_failure(1)
   build.add_need(2, 1)
@@ -340,146 +340,142 @@ test "a time is refused if it's out of range or earlier than the last, and isn't
   expect build.tell_time(1 << 62) succeeds
 }
 
-// The steps of the tests about holding room and changing the limits.
-const a: StepId = 1
-const b: StepId = 2
-const c: StepId = 3
-const d: StepId = 4
-const e: StepId = 5
-const f: StepId = 6
-const h: StepId = 8
-const j: StepId = 9
-
-fn sized(id: StepId, processors: u32, duration_ms: u32, memory: u64 = 0) -> Step {
-  job(id).taking(processors, memory).lasting(duration_ms)
-}
+// In the tests from here on, a step that holds room, or might have, is numbered 8 or 9.
 
 fn waiting_for(step: StepId, due_ms: Int) -> Action { :wait(Holder { step, due_ms }) }
 
-// Step A has run on two of the four processors since the time 0, and should end at 100.
+// Step 1 has run on two of the four processors since the time 0, and should end at 100.
 fn usual_start() -> Dispatcher {
-  var build = build_of([sized(a, 2, 100)])
+  var build = build_of([job(1).taking(2, 0).lasting(100)])
   build.tell_time(0)
-  expect build.next() == :launch(a)
+  expect build.next() == :launch(1)
   build
 }
 
 test "a marked step holds room until it's launched" {
   var build = usual_start()
-  build.add([sized(h, 4, 500).marked(), sized(b, 1, 200)])
-  expect build.next() == waiting_for(h, 100)
+  build.add([job(8).taking(4, 0).lasting(500).marked(), job(2).lasting(200)])
+  expect build.next() == waiting_for(8, 100)
   build.tell_time(100)
-  build.finish(a)
-  expect build.next() == :launch(h) and build.next() == :wait(none)
+  build.finish(1)
+  expect build.next() == :launch(8) and build.next() == :wait(none)
 }
 
 test "an unmarked step holds nothing" {
   var build = usual_start()
-  build.add([sized(h, 4, 500), sized(b, 1, 200)])
-  expect build.next() == :launch(b) and build.next() == :wait(none)
+  build.add([job(8).taking(4, 0).lasting(500), job(2).lasting(200)])
+  expect build.next() == :launch(2) and build.next() == :wait(none)
 }
 
 test "a step that should end strictly before the due time may use the held room" {
   var build = usual_start()
   build.tell_time(40)
-  build.add([sized(h, 4, 500).marked(), sized(b, 1, 60), sized(c, 1, 59)])
-  expect build.next() == :launch(c) and build.next() == waiting_for(h, 100)
+  build.add([job(8).taking(4, 0).lasting(500).marked(), job(2).lasting(60), job(3).lasting(59)])
+  expect build.next() == :launch(3) and build.next() == waiting_for(8, 100)
 }
 
 test "no step is short until a time has been told, and a refused one doesn't count" {
-  var build = build_of([sized(a, 2, 100)])
-  expect build.next() == :launch(a)
-  build.add([sized(h, 4, 500).marked(), sized(b, 1, 60), sized(c, 1, 59)])
-  expect build.next() == waiting_for(h, 100)
+  var build = build_of([job(1).taking(2, 0).lasting(100)])
+  expect build.next() == :launch(1)
+  build.add([job(8).taking(4, 0).lasting(500).marked(), job(2).lasting(60), job(3).lasting(59)])
+  expect build.next() == waiting_for(8, 100)
   expect build.tell_time(-1) fails :out_of_range
-  expect build.next() == waiting_for(h, 100)
+  expect build.next() == waiting_for(8, 100)
 }
 
 test "a step that ranks above the holder launches, even if that delays it" {
   var build = usual_start()
-  build.add([sized(h, 4, 500).marked(), sized(b, 1, 200)])
-  expect build.next() == waiting_for(h, 100)
-  build.add([sized(c, 1, 600)])
-  expect build.launch_all() == [c, b] and build.next() == waiting_for(h, 600)
-  build.add([sized(j, 4, 700).marked()])
-  expect build.next() == waiting_for(j, 600)
+  build.add([job(8).taking(4, 0).lasting(500).marked(), job(2).lasting(200)])
+  expect build.next() == waiting_for(8, 100)
+  build.add([job(3).lasting(600)])
+  expect build.launch_all() == [3, 2] and build.next() == waiting_for(8, 600)
+  build.add([job(9).taking(4, 0).lasting(700).marked()])
+  expect build.next() == waiting_for(9, 600)
 }
 
 test "a step that was ready before any marked one can be short too" {
-  var build = build_of([sized(a, 2, 100), sized(b, 1, 50), sized(c, 1, 40), sized(d, 3, 30)])
+  var build = build_of([
+    job(1).taking(2, 0).lasting(100),
+    job(2).lasting(50),
+    job(3).lasting(40),
+    job(4).taking(3, 0).lasting(30),
+  ])
   build.tell_time(0)
-  expect build.next() == :launch(a)
-  build.add([sized(h, 4, 500).marked()])
-  expect build.launch_all() == [b, c]
-  build.finish(b)
-  build.finish(c)
-  expect build.next() == waiting_for(h, 100)
+  expect build.next() == :launch(1)
+  build.add([job(8).taking(4, 0).lasting(500).marked()])
+  expect build.launch_all() == [2, 3]
+  build.finish(2)
+  build.finish(3)
+  expect build.next() == waiting_for(8, 100)
 }
 
 test "a step may take the processors that the holder won't need" {
   var build = usual_start()
-  build.add([sized(h, 3, 500).marked(), sized(b, 1, 300), sized(c, 1, 200)])
-  expect build.next() == :launch(b) and build.next() == waiting_for(h, 100)
+  build.add([job(8).taking(3, 0).lasting(500).marked(), job(2).lasting(300), job(3).lasting(200)])
+  expect build.next() == :launch(2) and build.next() == waiting_for(8, 100)
 }
 
 test "a step may take the memory that the holder won't need" {
-  var build = build_of([sized(a, 1, 100, 60)])
+  var build = build_of([job(1).taking(1, 60).lasting(100)])
   build.tell_time(0)
-  expect build.next() == :launch(a)
+  expect build.next() == :launch(1)
   build.add([
-    sized(h, 1, 500, 80).marked(),
-    sized(b, 1, 300, 21),
-    sized(c, 1, 200, 20),
-    sized(d, 1, 150, 1),
+    job(8).taking(1, 80).lasting(500).marked(),
+    job(2).taking(1, 21).lasting(300),
+    job(3).taking(1, 20).lasting(200),
+    job(4).taking(1, 1).lasting(150),
   ])
-  expect build.next() == :launch(c) and build.next() == waiting_for(h, 100)
+  expect build.next() == :launch(3) and build.next() == waiting_for(8, 100)
 }
 
 test "the due time stays as it was when steps run late" {
-  var build = build_of([a, b, c, d].map(id => sized(id, 1, 100)))
+  var build = build_of([1, 2, 3, 4].map(id => job(StepId(id)).lasting(100)))
   build.tell_time(0)
-  expect build.launch_all() == [a, b, c, d]
-  build.add([sized(h, 3, 500).marked(), sized(e, 1, 0)])
+  expect build.launch_all() == [1, 2, 3, 4]
+  build.add([job(8).taking(3, 0).lasting(500).marked(), job(5).lasting(0)])
   build.tell_time(150)
-  build.finish(a)
-  expect build.next() == waiting_for(h, 100)
+  build.finish(1)
+  expect build.next() == waiting_for(8, 100)
   expect build.tell_time(149) fails :earlier_than_last
-  build.report_failure(d)
-  expect build.next() == waiting_for(h, 100)
-  build.finish(b)
-  expect build.next() == :launch(h) and build.next() == :wait(none)
+  build.report_failure(4)
+  expect build.next() == waiting_for(8, 100)
+  build.finish(2)
+  expect build.next() == :launch(8) and build.next() == :wait(none)
 }
 
 test "a holder that gains a need releases the room" {
   var build = usual_start()
-  build.add([sized(h, 4, 500).marked(), sized(b, 1, 200)])
-  expect build.next() == waiting_for(h, 100)
-  build.add_need(h, a)
-  expect build.next() == :launch(b) and build.next() == :wait(none)
+  build.add([job(8).taking(4, 0).lasting(500).marked(), job(2).lasting(200)])
+  expect build.next() == waiting_for(8, 100)
+  build.add_need(8, 1)
+  expect build.next() == :launch(2) and build.next() == :wait(none)
 }
 
 test "a mark isn't an input, and a step that's current holds nothing" {
   var build = usual_start()
-  build.add([sized(h, 4, 500).built_before().marked(), sized(b, 1, 200)])
-  expect build.next() == :skip(h) and build.next() == :launch(b) and build.next() == :wait(none)
+  build.add([job(8).taking(4, 0).lasting(500).built_before().marked(), job(2).lasting(200)])
+  expect build.next() == :skip(8) and build.next() == :launch(2) and build.next() == :wait(none)
 }
 
 test "a skip is never held back" {
   var build = usual_start()
-  build.add([sized(h, 4, 500).marked(), sized(b, 1, 200).built_before()])
-  expect build.next() == :skip(b) and build.next() == waiting_for(h, 100)
+  build.add([job(8).taking(4, 0).lasting(500).marked(), job(2).lasting(200).built_before()])
+  expect build.next() == :skip(2) and build.next() == waiting_for(8, 100)
 }
 
 test "there's no holder while the best marked step fits" {
   var build = usual_start()
-  build.add([sized(j, 1, 700).marked(), sized(h, 4, 500).marked()])
-  expect build.next() == :launch(j) and build.next() == waiting_for(h, 700)
+  build.add([job(9).lasting(700).marked(), job(8).taking(4, 0).lasting(500).marked()])
+  expect build.next() == :launch(9) and build.next() == waiting_for(8, 700)
 }
 
 test "the latest time and the longest duration don't overflow" {
-  var build = build_of([sized(a, 2, u32.max_value()), sized(h, 4, 1).marked()])
+  var build = build_of([
+    job(1).taking(2, 0).lasting(u32.max_value()),
+    job(8).taking(4, 0).lasting(1).marked(),
+  ])
   build.tell_time(1 << 62)
-  expect build.next() == :launch(a) and build.next() == waiting_for(h, (1 << 62) + (1 << 32) - 1)
+  expect build.next() == :launch(1) and build.next() == waiting_for(8, (1 << 62) + (1 << 32) - 1)
 }
 
 fn Dispatcher.limit_to(edit self, processors: u32, memory: u64) {
@@ -487,96 +483,96 @@ fn Dispatcher.limit_to(edit self, processors: u32, memory: u64) {
 }
 
 test "more processors let more steps launch, but only when the caller asks" {
-  var build = build_of([a, b, c, d, e, f].map(id => sized(id, 1, 100)))
-  expect build.launch_all() == [a, b, c, d] and build.next() == :wait(none)
+  var build = build_of([1, 2, 3, 4, 5, 6].map(id => job(StepId(id)).lasting(100)))
+  expect build.launch_all() == [1, 2, 3, 4] and build.next() == :wait(none)
   build.limit_to(4, 100)
   expect build.next() == :wait(none)
   build.limit_to(6, 100)
-  expect build.state(e) == :pending
-  expect build.launch_all() == [e, f] and build.next() == :wait(none)
+  expect build.state(5) == :pending
+  expect build.launch_all() == [5, 6] and build.next() == :wait(none)
 }
 
 test "the limits can be lowered before any decision" {
-  var build = build_of([a, b, c].map(id => sized(id, 1, 100)))
+  var build = build_of([1, 2, 3].map(id => job(StepId(id)).lasting(100)))
   build.limit_to(2, 100)
-  expect build.launch_all() == [a, b] and build.next() == :wait(none)
-  build.finish(a)
-  expect build.next() == :launch(c) and build.next() == :wait(none)
+  expect build.launch_all() == [1, 2] and build.next() == :wait(none)
+  build.finish(1)
+  expect build.next() == :launch(3) and build.next() == :wait(none)
 }
 
 test "more memory lets a step launch as soon as it fits" {
-  var build = build_of([sized(a, 1, 100, 60), sized(b, 1, 100, 60)])
-  expect build.next() == :launch(a) and build.next() == :wait(none)
+  var build = build_of([job(1).taking(1, 60).lasting(100), job(2).taking(1, 60).lasting(100)])
+  expect build.next() == :launch(1) and build.next() == :wait(none)
   build.limit_to(4, 119)
   expect build.next() == :wait(none)
   build.limit_to(4, 120)
-  expect build.next() == :launch(b) and build.next() == :wait(none)
+  expect build.next() == :launch(2) and build.next() == :wait(none)
 }
 
 test "a new step is checked against the new limits" {
   var build = build_of([])
-  expect build.add([sized(a, 6, 100)]) fails :exceeds_limits(id) and id == a
+  expect build.add([job(1).taking(6, 0).lasting(100)]) fails :exceeds_limits(1)
   build.limit_to(6, 50)
-  build.add([sized(a, 6, 100)])
-  expect build.add([sized(b, 1, 100, 51)]) fails :exceeds_limits(other) and other == b
-  expect build.next() == :launch(a) and build.next() == :wait(none)
+  build.add([job(1).taking(6, 0).lasting(100)])
+  expect build.add([job(2).taking(1, 51).lasting(100)]) fails :exceeds_limits(2)
+  expect build.next() == :launch(1) and build.next() == :wait(none)
 }
 
 test "higher limits give a holder spare room, and then let it launch" {
   var build = usual_start()
-  build.add([sized(h, 4, 500).marked(), sized(b, 1, 200)])
-  expect build.next() == waiting_for(h, 100)
+  build.add([job(8).taking(4, 0).lasting(500).marked(), job(2).lasting(200)])
+  expect build.next() == waiting_for(8, 100)
   build.limit_to(5, 100)
-  expect build.next() == :launch(b) and build.next() == waiting_for(h, 100)
+  expect build.next() == :launch(2) and build.next() == waiting_for(8, 100)
   build.limit_to(7, 100)
-  expect build.next() == :launch(h) and build.next() == :wait(none)
+  expect build.next() == :launch(8) and build.next() == :wait(none)
 }
 
 test "lower limits make a holder due later" {
-  var build = build_of([sized(a, 1, 100), sized(b, 1, 300)])
+  var build = build_of([job(1).lasting(100), job(2).lasting(300)])
   build.tell_time(0)
-  expect build.launch_all() == [b, a]
-  build.add([sized(h, 3, 500).marked()])
-  expect build.next() == waiting_for(h, 100)
+  expect build.launch_all() == [2, 1]
+  build.add([job(8).taking(3, 0).lasting(500).marked()])
+  expect build.next() == waiting_for(8, 100)
   build.limit_to(3, 100)
-  expect build.next() == waiting_for(h, 300)
+  expect build.next() == waiting_for(8, 300)
 }
 
 test "the limits can be set after the build is over, and below a step that's done" {
-  var build = build_of([sized(a, 4, 100)])
-  expect build.next() == :launch(a)
-  build.finish(a)
+  var build = build_of([job(1).taking(4, 0).lasting(100)])
+  expect build.next() == :launch(1)
+  build.finish(1)
   expect build.next() == :built
   build.limit_to(1, 100)
   expect build.next() == :built
-  build.add([sized(b, 1, 100), sized(c, 1, 100)])
-  expect build.next() == :launch(b) and build.next() == :wait(none)
+  build.add([job(2).lasting(100), job(3).lasting(100)])
+  expect build.next() == :launch(2) and build.next() == :wait(none)
 }
 
 test "limits below what the running steps take are refused until enough of them have ended" {
-  var build = build_of([a, b, c, d, e].map(id => sized(id, 1, 100, 20)))
-  expect build.launch_all() == [a, b, c, d]
+  var build = build_of([1, 2, 3, 4, 5].map(id => job(StepId(id)).taking(1, 20).lasting(100)))
+  expect build.launch_all() == [1, 2, 3, 4]
   (processors, memory) = each((u32(2), u64(200)), (u32(8), u64(40)))
   expect build.limit_to(processors, memory) fails :below_running
 
   // The limit that would have gone up hasn't changed either.
-  expect build.next() == :wait(none) and build.add([job(f).taking(1, 101)]) fails :exceeds_limits(_)
-  build.finish(a)
+  expect build.next() == :wait(none) and build.add([job(6).taking(1, 101)]) fails :exceeds_limits(_)
+  build.finish(1)
   expect build.limit_to(processors, memory) fails :below_running
-  build.report_failure(b)
+  build.report_failure(2)
   build.limit_to(processors, memory)
   expect build.next() == :wait(none)
-  build.finish(c)
-  expect build.launch_all() == [e]
+  build.finish(3)
+  expect build.launch_all() == [5]
 }
 
 test "limits that a pending step could never run within are refused" {
-  large = sized(h, 3, 100, 60)
+  large = job(8).taking(3, 60).lasting(100)
   var build = usual_start()
-  build.add([each(large, large.marked(), large.built_before(), Step { ..large, needs: [a] })])
-  build.add([sized(b, 3, 900, 60)])
-  expect build.limit_to(2, 100) fails :below_pending(id) and id == h
-  expect build.limit_to(4, 59) fails :below_pending(other) and other == h
+  build.add([each(large, large.marked(), large.built_before(), Step { ..large, needs: [1] })])
+  build.add([job(2).taking(3, 60).lasting(900)])
+  expect build.limit_to(2, 100) fails :below_pending(8)
+  expect build.limit_to(4, 59) fails :below_pending(8)
 
   // These are below what's running too, but waiting for that wouldn't help.
   expect build.limit_to(1, 100) fails :below_pending(_)
@@ -584,43 +580,43 @@ test "limits that a pending step could never run within are refused" {
 }
 
 test "a step that was skipped, failed or is blocked doesn't keep the limits up" {
-  large = sized(a, 4, 100, 100)
-  var build = build_of([large, Step { ..large, id: b, needs: [a] }])
-  build.add([Step { ..large, id: c }.built_before()])
-  expect build.next() == :skip(c) and build.next() == :launch(a)
-  build.report_failure(a)
+  large = job(1).taking(4, 100).lasting(100)
+  var build = build_of([large, Step { ..large, id: 2, needs: [1] }])
+  build.add([Step { ..large, id: 3 }.built_before()])
+  expect build.next() == :skip(3) and build.next() == :launch(1)
+  build.report_failure(1)
   build.limit_to(0, 0)
   expect build.next() == :failed
 }
 
 test "the limits aren't an input" {
-  var build = build_of([job(a).built_before()])
+  var build = build_of([job(1).built_before()])
   build.limit_to(1, 0)
-  expect build.next() == :skip(a) and build.next() == :built
+  expect build.next() == :skip(1) and build.next() == :built
 }
 
 test "the limits can go to the largest and back while a step runs" {
-  var build = build_of([sized(a, 4, 100, 100)])
-  expect build.next() == :launch(a)
+  var build = build_of([job(1).taking(4, 100).lasting(100)])
+  expect build.next() == :launch(1)
   build.limit_to(u32.max_value(), u64.max_value())
-  build.add([sized(b, u32.max_value() - 4, 100, u64.max_value() - 100), job(c)])
-  expect build.launch_all() == [b]
-  build.finish(b)
+  build.add([job(2).taking(u32.max_value() - 4, u64.max_value() - 100).lasting(100), job(3)])
+  expect build.launch_all() == [2]
+  build.finish(2)
   build.limit_to(4, 100)
   expect build.next() == :wait(none)
 }
 
 test "the nearest limits fall as the large steps start, are skipped or are blocked" {
   nothing = Resources { processors: 0, memory: 0 }
-  var build = build_of([job(a).taking(4, 10).built_before(), job(b).taking(3, 20)])
-  build.add([job(c, [b]).taking(1, 90), job(d).taking(2, 5)])
+  var build = build_of([job(1).taking(4, 10).built_before(), job(2).taking(3, 20)])
+  build.add([job(3, [2]).taking(1, 90), job(4).taking(2, 5)])
   expect build.nearest_limits(nothing) == Resources { processors: 4, memory: 90 }
-  expect build.next() == :skip(a)
+  expect build.next() == :skip(1)
   expect build.nearest_limits(nothing) == Resources { processors: 3, memory: 90 }
-  expect build.next() == :launch(b)
+  expect build.next() == :launch(2)
   expect build.nearest_limits(nothing) == Resources { processors: 2, memory: 90 }
   expect build.set_limits(build.nearest_limits(nothing)) fails :below_running
-  build.report_failure(b)
+  build.report_failure(2)
   expect build.nearest_limits(nothing) == Resources { processors: 2, memory: 5 }
 
   // A limit that's wanted higher goes up, even as the other is kept from going down.
