@@ -150,7 +150,7 @@ These hold for every graph and every sequence of calls.
 - Every call comes to an end, with no index out of range and no sum that overflows, apart from the cases in the next section.
 - `next` never recurses deeply, however many steps there are and however long their chains.
 
-The proofs cover the Stet code, and not the C++ class or the demo. They say nothing about how long a call takes. They take your word for the fingerprints, the durations, what a step takes, and how it ended. So they don't show that a skipped step's file is up to date: that also takes fingerprints of what the step really read and wrote. [REVIEWS.md](REVIEWS.md) has cases where the demo gets that wrong.
+The proofs cover the Stet code, and not the C++ class or the demo. They say nothing about how long a call takes. They take your word for the fingerprints, the durations, what a step takes, and how it ended. So they don't show that a skipped step's file is up to date: that also takes fingerprints of what the step really read and wrote. The demo gets that wrong in a few cases, which are under [Known limits](#known-limits).
 
 ## What's only checked at run time
 Each of these would abort the process:
@@ -166,6 +166,11 @@ Each of these would abort the process:
 - That a waiting step's receipt doesn't make a build much slower, and that `try_limits` stays cheap.
 - The C++ class, the `try_limits` above, and that older callers still compile.
 - The demo, including files that change while it runs, files that are linked, and builds that overlap or are killed.
+
+## Known limits
+- The demo can keep a stale pack after a change that's made during a build and then undone, if that's done by switching a link or a folder, by writing through a memory map, or by an asset that's there only during its step.
+- The demo stops if it inherits a child process, if SIGCHLD is ignored, or if an asset is a folder. Its pack runs two assets together if the first has no final newline. It reads each file whole, outside its own memory limit.
+- A running step that overruns its duration can idle the machine behind a holder. One simulated build took 1,099 s with a mark, and 602 s without.
 
 ## Speed
 A decision normally takes a few microseconds. [cpp/tests/scale.cpp](cpp/tests/scale.cpp) runs fourteen awkward shapes of build, and fails if one takes over 20 times as long as the same number of steps do in small builds. On one core, each took under 2 seconds with 100,000 steps, and 2 to 34 seconds with a million, in at most 1.8 GB with the caller's own data.
