@@ -1,9 +1,13 @@
 # Build step dispatcher
 
-A library that tells a C++ build which step to launch next. It keeps within limits on processors and memory, which may change during the build, favors the longest remaining chain, can hold room for a large step, accepts steps that are discovered along the way, and skips those whose inputs came out unchanged. You launch the processes and examine the files.
+This library tells a build that's written in C++ which step to launch next, so that the build keeps its processors busy without running out of memory. You give it the steps, what each needs and takes, and how each one ends. It favors the steps that the most work is waiting behind, and skips those whose inputs came out unchanged. You launch the processes and examine the files.
 
-## Try it
-You need Stet, and gcc or clang with C++17.
+You can also add steps that are discovered along the way, hold room for a large step, and change the limits during a build.
+
+## Try the demo
+The demo, [examples/asset_build.cpp](examples/asset_build.cpp), is a small asset build that uses the library to run real processes. It scans a manifest for the names of assets, cooks each one by dropping its comments, and joins the results into a pack.
+
+You need Stet, and gcc or clang with C++17. Run these commands in this folder. The first two build the library.
 
 ```sh
 stet release dispatcher.stet --lib c -o out
@@ -15,10 +19,18 @@ out/asset_build examples/assets out/game   # Skips them all.
 
 Now edit a comment in examples/assets/hero.txt, and run it again. The hero is cooked again and comes out the same, so the pack is skipped.
 
-The demo may be killed, or run twice at once. A build waits while another is using its output folder, or a killed one's steps are still running. It never writes through a link, and replaces any of its files that's a link with a copy. It stops with a message if it would have to change a file that an asset is a symbolic link to.
+You may kill the demo, run it twice at once, or link its files to others. [NOTES.md](NOTES.md#the-demo) says what it does then, and it has some [known limits](#known-limits).
+
+## The words used here
+- A **step** is one piece of work, such as cooking a texture. Its **needs** are the steps whose outputs it reads.
+- The **limits** are the processors and memory that the running steps may take together. A step **fits** if it could run beside them within those.
+- A step is **pending** from when it's added until it's launched, skipped or blocked. A pending step is **ready** once each of its needs has succeeded or been skipped. A step is **blocked**, and will never run, if one of its needs has failed or is blocked.
+- A step's **chain** is its own duration, plus the longest chain among the steps that need it. The longer its chain, the higher its **rank**. In a tie, the step that was added first ranks higher.
+- A **fingerprint** is a 128-bit hash of some contents. You make them, and the library only compares them.
+- A **receipt** has the fingerprints of what a step read and wrote in a successful run. The library gives it to you, and you save it for the next build. A step that still matches its receipt is **current**, and is skipped.
 
 ## Use it
-Include [cpp/dispatcher.hpp](cpp/dispatcher.hpp), and link as above. This build only pretends to run its steps. [examples/asset_build.cpp](examples/asset_build.cpp) has real processes, discovery and saved receipts.
+Include [cpp/dispatcher.hpp](cpp/dispatcher.hpp), add your steps, and call `next` until the build is over. Each call skips a current step, launches the highest-ranking ready step that fits, or tells you to wait for a running one. This build only pretends to run its steps.
 
 ```cpp
 #include <deque>
@@ -56,6 +68,14 @@ int main() {
 }
 ```
 
+Build the library as above, and save that program as out/first.cpp. These commands then print `launch 2`, `launch 1` and `launch 3`.
+
+```sh
+c++ -std=c++17 -O2 -Icpp -Iout out/first.cpp out/runtime.o out/libdispatcher.a -pthread -o out/first
+out/first
+```
+
+A real build has a little more to do.
 - **Ids** are any 64-bit numbers that stay the same from build to build, such as hashes of paths.
 - **To have steps skipped,** give each its `sources` (a fingerprint of its command, tool and source files), its `output_on_disk`, and as `last_run`, the receipt that `report_success` returned last time. It's skipped if its sources, its output and its needs' outputs all match that receipt. The order of its needs isn't compared, so if that affects its output, put it in `sources`.
 - **Don't save a receipt** if one of the step's sources or its needs' outputs was written between your fingerprinting it and the step's end. The step may have read something else, and a later build could skip it wrongly. The demo checks each file's change time. Let nothing else write a step's own output until you've reported it, not even another build or a killed one's steps.
@@ -80,17 +100,17 @@ if (action.holder) {  // Only on a wait.
 }
 ```
 
-If the highest-ranking marked step that's ready doesn't fit, it's the *holder*. Its *due time* is when enough of the running steps should have ended, going by their durations. A step that ranks below it is then *held back*, unless it fits in the room that the holder won't need, or should end strictly before the due time. Steps that rank above it launch as usual, even if that delays it. [NOTES.md](NOTES.md) has the exact rules.
+If the highest-ranking marked step that's ready doesn't fit, it's the *holder*. Each running step has an *expected end*, going by its duration, and the holder's *due time* is when enough of them should have ended. A step that ranks below the holder is then *held back*, unless it fits in the room that the holder won't need, or is *short*, which means that it should end strictly before the due time. Steps that rank above it launch as usual, even if that delays it. [NOTES.md](NOTES.md) has the exact rules.
 
 - **If you never tell the time,** room is still held, but no step counts as short. So each processor that the holder will need sits idle from when it comes free until the holder starts, however much short work is waiting. Seven processors could idle for the whole of one long step. Every step also counts as launched at 0, so the due time is only a duration, and the dispatcher may misjudge which steps will end first.
-- **A time** is in milliseconds from 0 to 2^62, on any clock that never goes back. One that's outside that, or earlier than the last, throws `RefusedTime`.
+- **A time** is in milliseconds from 0 to 2^62, on any clock that never goes back, and may be told at any point. One that's outside that, or earlier than the last, throws `RefusedTime`.
 - **Durations matter more now.** A short step that runs late delays the holder. Once the due time has passed, no step is short.
 
 ## Change the limits during a build
 Call `build.set_limits({processors, memory})` at any point, as often as you like. Later decisions go by the new limits, and so do the steps that you add. The call starts and ends nothing, so call `next` afterward, even if it last said to wait.
 
 Raising the limits always works. Lowering either one throws `RefusedLimits`, and keeps both old limits, in two cases:
-- **`below_pending`:** the pending step `refused.step` is larger than that, so the build could never finish. To avoid this, set `build.nearest_limits(wanted)`. Each of those limits is the larger of what you want and the most that any one pending step takes of it. Keep trying, since they go lower once the large steps are out of the way.
+- **`below_pending`:** the pending step `refused.step` is larger than that, so the build could never finish. To avoid this, set `build.nearest_limits(wanted)`. Each of those limits is the larger of what you want and the most that any one pending step takes of it. Asking changes nothing. Keep trying, since they go lower once the large steps are out of the way.
 - **`below_running`:** the running steps take more than that, which is usual in a busy build. Stop calling `next`, since it would fill the room again, and try again after each report.
 
 ```cpp
@@ -117,7 +137,7 @@ Action action = wanted ? Action{Action::wait} : build.next();
 A step that's discovered later is refused if it's larger than the lowered limits. To add it anyway, first set limits that it fits in.
 
 ## What's proved
-These hold for every graph and every sequence of calls.
+Stet's compiler proves these rules for every graph of steps and every sequence of calls. Run `stet prove` to check them.
 
 **Order**
 - A step is launched or skipped only after everything it needs has succeeded or been skipped, and never twice. Only `next` starts a step, and only its own report ends it.
@@ -153,19 +173,19 @@ These hold for every graph and every sequence of calls.
 The proofs cover the Stet code, and not the C++ class or the demo. They say nothing about how long a call takes. They take your word for the fingerprints, the durations, what a step takes, and how it ended. So they don't show that a skipped step's file is up to date: that also takes fingerprints of what the step really read and wrote. The demo gets that wrong in a few cases, which are under [Known limits](#known-limits).
 
 ## What's only checked at run time
-Each of these would abort the process:
-- Running out of memory, or passing the limit of about four billion steps.
-- Running out of stack in `next`. That 128 KiB is enough is only tested.
-- A chain's length, a step's depth or the count of launches reaching about 2^63, which would take billions of steps or calls.
+The library aborts the process in these cases:
+- It runs out of memory, or passes its limit of about four billion steps.
+- `next` runs out of stack. That 128 KiB is enough is only tested.
+- A chain's length, a step's depth in the graph or the count of launches reaches about 2^63, which would take billions of steps or calls.
 
 ## What's only tested
-- That a refused cycle names no step twice. Random builds are compared with a slow model, one decision at a time, under limits from none to the largest, both fixed and changing.
-- That a mark gets a large step started sooner, and that telling the time leaves fewer processors idle, in one simulated build.
-- That a rebuild leaves the same files as a clean build, after random edits, deletions and failures.
-- That the time doesn't grow quadratically, for the shapes of build below.
-- That a waiting step's receipt doesn't make a build much slower, and that `try_limits` stays cheap.
-- The C++ class, the `try_limits` above, and that older callers still compile.
-- The demo, including files that change while it runs, files that are linked, and builds that overlap or are killed.
+Run `stet test --scripts` to check these.
+- Random builds get the same answers as a slow model, one decision at a time, under limits from none to the largest, both fixed and changing. In those, a refused cycle names no step twice.
+- A rebuild leaves the same files as a clean build, after random edits, deletions and failures.
+- In one simulated build, a mark gets a large step started sooner, and telling the time leaves fewer processors idle.
+- The time doesn't grow quadratically, for the fourteen shapes of build under [Speed](#speed). A waiting step's receipt doesn't make a build much slower, and `try_limits` stays cheap.
+- The C++ class passes each kind of value intact, and older callers still compile. The first program above and `try_limits` are compiled from this page, and run.
+- The demo keeps no stale pack and changes no source, when files change as it runs, files are linked, or builds overlap or are killed. The known limits below are the exceptions.
 
 ## Known limits
 - The demo can keep a stale pack after a change that's made during a build and then undone, if that's done by switching a link or a folder, by writing through a memory map, or by an asset that's there only during its step.
@@ -173,15 +193,17 @@ Each of these would abort the process:
 - A running step that overruns its duration can idle the machine behind a holder. One simulated build took 1,099 s with a mark, and 602 s without.
 
 ## Speed
-A decision normally takes a few microseconds. [cpp/tests/scale.cpp](cpp/tests/scale.cpp) runs fourteen awkward shapes of build, and fails if one takes over 20 times as long as the same number of steps do in small builds. On one core, each took under 2 seconds with 100,000 steps, and 2 to 34 seconds with a million, in at most 1.8 GB with the caller's own data.
+A decision normally takes a few microseconds. [cpp/tests/scale.cpp](cpp/tests/scale.cpp) runs fourteen awkward shapes of build, including some with marks and one whose limits keep changing. On one core, each took about 2 seconds or less with 100,000 steps, and 2 to 34 seconds with a million, in at most 1.8 GB with the caller's own data. The test fails if one takes over 20 times as long as the same number of steps do in small builds.
 
-Four of those shapes mark one step in a hundred, on 64 processors, and take 1 to 2 seconds with 100,000 steps. From the first marked step on, the ready steps are also indexed by size, which makes queueing one two or three times as slow. A build with no marks doesn't keep that index.
+| What | What it costs |
+|-|-|
+| A decision | It looks at each different number of processors that the ready steps ask for. |
+| A discovery or a failure | It looks at each step whose chain or depth it changes, and at that step's neighbors. |
+| A receipt | Each input is compared with it as that input arrives, and not at each decision. |
+| A mark | From the first one on, queueing a ready step is two or three times as slow. A launch, a report or a decision with a holder may also look at every running step, which only matters if tens of thousands run at once. |
+| Changing the limits | It looks at no step, so you can call `try_limits` before every decision. Only a `below_pending` refusal may read them all. |
 
-Another changes its limits once a simulated second, and takes under a second with 100,000 steps. `nearest_limits` and `set_limits` look at no step, so `try_limits` is cheap enough to call before every decision. Only a `below_pending` refusal may read them all, to name the first.
-
-Each input is compared with a step's receipt as it arrives, and not at each decision. A rebuild in which a waiting pack gains 100,000 needs, one at a time, takes about twice as long as the first build.
-
-Other shapes are much slower. A discovery or a failure costs time for each step whose chain or depth it changes, and for that step's neighbors. So a long run of them that each change many steps takes up to quadratic time. A decision also looks at each different number of processors that the ready steps ask for. Once a step has been marked, a launch, a report or a decision with a holder may look at every running step, which only matters if tens of thousands run at once.
+Those costs can add up to quadratic time, so these unusual builds are much slower.
 
 | Build | Steps | Time |
 |-|-|-|

@@ -7,6 +7,12 @@ set -e
 compile cpp/tests/interface.cpp interface -fsanitize=address,undefined -fno-sanitize-recover=all
 "$work/interface"
 
+# The README's first program has to print what the README says.
+sed -n '/^#include <deque>/,/^}/p' README.md > "$work/first.cpp"
+compile "$work/first.cpp" first
+"$work/first" > "$work/first.log"
+printf 'launch %s\n' 2 1 3 | cmp - "$work/first.log"
+
 sed -n '/^bool try_limits/,/^}/p' README.md > "$work/readme.hpp"
 compile cpp/tests/limits.cpp try_limits -O2
 "$work/try_limits"
