@@ -76,6 +76,7 @@ pub proof fn Timeline.lists_the_running(self, nodes: [Node]) {
   require @agrees_with(nodes)
   claim rules.lists_the_running(@runs(), nodes)
 
+  // The run that lists a running step is the one that the map has for it.
   prove every at, node in nodes {
     if node.state is :running {
       @run_of(at) is some(run) and run.position == at and @order.has(run)
